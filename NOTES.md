@@ -1,0 +1,14 @@
+# Notes
+
+## Open questions about the spec
+- **What should happen when there are more agents than options?** The spec caps the estimate at the number of options, and gives an agent no way to sit out a round. So the extra agents keep looking, and keep colliding with the others.
+- **Should the estimated number of agents follow arrivals and departures?** The spec makes it once, from exploring, so it's fixed after that. Settling doesn't depend on its being right.
+
+## Rules that must always hold
+1. A collision never counts as a reward observation, and each reward counts once, for the option that earned it.
+2. The estimated number of agents is a whole number between one and the number of options.
+3. A settled agent gives up its option over collisions only after the set number in a row. It does give it up then, so two agents can't be stuck on one option.
+4. An agent only ever chooses an option that exists.
+5. An agent only takes an option that it has just found free, and only trades its own for one that looks better.
+6. A report that's refused changes nothing.
+7. Agents that are no more than the options end up on different ones, and move up when a better one is vacated. This depends on their random numbers, so it's likely and not certain.
