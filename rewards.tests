@@ -1,0 +1,32 @@
+fn tally_of(rewards: [F64]) -> Tally {
+  var tally = Tally {}
+  for reward in rewards { tally.add(reward) }
+  tally
+}
+
+expect tally_of([]) == Tally { count: 0, mean: none }
+expect tally_of([1.0, -2.0, 7.0, 2.0]) == Tally { count: 4, mean: 2.0 }
+
+test "the mean is the total over the count" (first: i16, rest: List<i16>) {
+  rewards = ([first] + rest).map(reward => F64(reward))
+  mean = tally_of(rewards).mean else panic("there was a reward")
+  expect (mean - rewards.sum() / F64(rewards.size)).abs() < 1e-9
+}
+
+test "a steady reward is its own mean, so equal options stay tied" {
+  reward = each(0.1, -3.7, F64.max_value(), F64.smallest_normal())
+  expect tally_of(List.filled(1000, reward)).mean == reward
+}
+
+test "the largest rewards don't overflow the mean" (signs: List<Bool>) {
+  var tally = Tally {}
+  for is_positive in signs {
+    tally.add(if is_positive { F64.max_value() } else { -F64.max_value() })
+    expect tally.mean is some(mean) and mean.is_finite()
+  }
+}
+
+test "options that never paid rank first, then higher means, then lower numbers" {
+  tallies = [tally_of([-1.0]), tally_of([0.5]), tally_of([]), tally_of([2.0]), tally_of([0.5])]
+  expect rank(tallies) == [2, 3, 1, 4, 0]
+}
