@@ -9,6 +9,7 @@ must only panic explicitly
 
 import ./crowd { Census }
 import ./rewards { Tally }
+import ./search { Search }
 import ./settings
 
 pub type Positive = settings.Positive
@@ -30,19 +31,38 @@ Refusal is Shown {
   }
 }
 
+pub type Phase = exploring | seeking | settled
+
+type State = exploring | seeking(Search) | settled(Size)
+
 pub type Agent {
   pub readonly settings: Settings,
   // The option of the round that's under way, from `choose` until `observe`.
   pub readonly chosen: Size?,
   tallies: List<Tally>,
   census: Census,
+  state: State,
 }
   claim @tallies.size == @settings.options
   claim if @chosen is some(option) { option < @settings.options }
+  claim @state.fits(@settings, @chosen)
+
+// Whether a state names only options that exist, and agrees with the round's choice.
+spec fn State.fits(self, settings: Settings, chosen: Size?) -> Bool {
+  match self {
+    :exploring => true
+    :seeking(search) => {
+      (every option in search.ranking { option < settings.options })
+        and (if search.trial is some(trial) { trial.option < settings.options })
+        and (chosen is none or chosen == search.trial?.option)
+    }
+    :settled(option) => option < settings.options and (chosen is none or chosen == option)
+  }
+}
 
 pub fn Agent.new(settings: Settings) -> Agent {
   tallies = List.filled(settings.options, Tally {})
-  Agent { settings, chosen: none, tallies, census: Census.new() }
+  Agent { settings, chosen: none, tallies, census: Census.new(), state: :exploring }
 }
 
 // Returns the option to use in this round. `random` should be a fresh, uniformly random number
@@ -55,7 +75,12 @@ pub fn Agent.choose(edit self, random: u64) -> Size {
   claim identical(@tallies, old @tallies) and identical(@census, old @census)
 
   if @chosen is some(option) { return option }
-  option = Int(random % u64(@settings.options))
+  option = match edit @state {
+    :exploring => Int(random % u64(@settings.options))
+    :seeking(search) => search.choose(random)
+    :settled(held) => held
+  }
+
   @chosen = option
   option
 }
@@ -82,7 +107,51 @@ pub fn Agent.observe(edit self, outcome: Outcome) fails Refusal {
   }
 
   @chosen = none
-  @census.add(collided: outcome is :collision)
+  if outcome is :collision { @note_collision() } else { @note_reward(option) }
+}
+
+fn Agent.note_collision(edit self) {
+  proved require @chosen is none
+
+  match edit @state {
+    :exploring => @note_explored(collided: true)
+    :seeking(search) => search.note_collision()
+    :settled(_) => {}
+  }
+}
+
+fn Agent.note_reward(edit self, option: Size) {
+  proved require @chosen is none and option < @settings.options
+
+  match edit @state {
+    :exploring => @note_explored(collided: false)
+    :seeking(search) => if search.note_reward(@settings.confirm_rounds) {
+      @state = :settled(option)
+    }
+    :settled(_) => {}
+  }
+}
+
+fn Agent.note_explored(edit self, collided: Bool) {
+  proved require @chosen is none
+
+  @census.add(collided)
+  if @census.rounds >= @settings.explore_rounds { @state = :seeking(@new_search()) }
+}
+
+fn Agent.new_search(self) -> Search { Search.new(@ranking(), @estimated_agents()) }
+
+pub fn Agent.phase(self) -> Phase {
+  match @state {
+    :exploring => :exploring
+    :seeking(_) => :seeking
+    :settled(_) => :settled
+  }
+}
+
+// The option that this agent has settled on, if it has one.
+pub fn Agent.held_option(self) -> Size? {
+  if @state is :settled(option) { option } else { none }
 }
 
 // How many agents there seem to be, including this one, going by the rounds spent exploring.

@@ -6,20 +6,21 @@ fn Agent.play(edit self, random: u64, outcome: Outcome) -> Size {
 }
 
 test "a new agent knows nothing" {
-  agent = Agent.new(Settings { options: 3 })
+  agent = Agent.new(Settings { options: 3, explore_rounds: 10 })
+  expect agent.phase() == :exploring and agent.held_option() is none
   expect agent.chosen is none and agent.estimated_agents() == 1
   expect agent.reward_count(2) == 0 and agent.mean_reward(2) is none
 }
 
 test "exploring spreads the random numbers over every option" {
-  var agent = Agent.new(Settings { options: 3 })
+  var agent = Agent.new(Settings { options: 3, explore_rounds: 10 })
   expect agent.play(0, :collision) == 0
   expect agent.play(4, :collision) == 1
   expect agent.play(u64.max_value() - 1, :collision) == 2
 }
 
 test "collisions raise the estimate of the crowd, and leave the means alone" {
-  var agent = Agent.new(Settings { options: 4 })
+  var agent = Agent.new(Settings { options: 4, explore_rounds: 10 })
   for outcome in [Outcome.reward(1.0), :collision, :reward(2.0), :reward(6.0)] {
     _ = agent.play(1, outcome)
   }
@@ -30,12 +31,12 @@ test "collisions raise the estimate of the crowd, and leave the means alone" {
 }
 
 test "choosing again in one round gives the same option" {
-  var agent = Agent.new(Settings { options: 3 })
+  var agent = Agent.new(Settings { options: 3, explore_rounds: 10 })
   expect agent.choose(1) == 1 and agent.choose(2) == 1 and agent.chosen == 1
 }
 
 test "each outcome needs a choice of its own" {
-  var agent = Agent.new(Settings { options: 3 })
+  var agent = Agent.new(Settings { options: 3, explore_rounds: 10 })
   expect agent.observe(:collision) fails :nothing_chosen
   _ = agent.play(0, :reward(1.0))
   expect agent.observe(:reward(1.0)) fails :nothing_chosen
@@ -43,10 +44,51 @@ test "each outcome needs a choice of its own" {
 }
 
 test "a reward that isn't finite is refused, and the round stays open" {
-  var agent = Agent.new(Settings { options: 3 })
+  var agent = Agent.new(Settings { options: 3, explore_rounds: 10 })
   _ = agent.choose(2)
   bad = each(F64.nan(), F64.infinity(), -F64.infinity())
   expect agent.observe(:reward(bad)) fails :reward_not_finite
   agent.observe(:reward(-4.0))
   expect agent.reward_count(2) == 1 and agent.mean_reward(2) == -4.0
+}
+
+const settings_for_four = Settings { options: 4, explore_rounds: 6, confirm_rounds: 2 }
+
+// An agent that has just finished exploring. It ranks the options 2, 0, 3, 1, and counts 2 agents.
+fn seeker(settings: Settings = settings_for_four) -> Agent {
+  var agent = Agent.new(settings)
+  for option, reward in [3.0, 1.0, 4.0, 2.0] { _ = agent.play(u64(option), :reward(reward)) }
+  for _ in 0..2 { _ = agent.play(0, :collision) }
+  agent
+}
+
+test "exploring lasts for the set number of rounds" {
+  var agent = Agent.new(Settings { options: 3, explore_rounds: 5 })
+  outcome = each(Outcome.collision, :reward(1.0))
+  for _ in 0..5 {
+    expect agent.phase() == :exploring
+    _ = agent.play(0, outcome)
+  }
+
+  expect agent.phase() == :seeking
+}
+
+test "a seeker tries as many of the best options as there are agents" {
+  var agent = seeker()
+  expect agent.ranking() == [2, 0, 3, 1] and agent.estimated_agents() == 2
+  for random, option in [2, 0, 2, 0] { expect agent.play(u64(random), :collision) == option }
+  expect agent.phase() == :seeking and agent.estimated_agents() == 2
+}
+
+test "a seeker stays with a free option, and settles once it's confirmed" {
+  var agent = seeker()
+  expect agent.play(1, :reward(3.0)) == 0 and agent.held_option() is none
+  expect agent.play(0, :reward(3.0)) == 0 and agent.held_option() == 0
+  expect agent.phase() == :settled and agent.play(0, :reward(3.0)) == 0
+}
+
+test "a collision starts the confirmation over" {
+  var agent = seeker()
+  for outcome in [Outcome.reward(3.0), :collision, :reward(3.0)] { _ = agent.play(1, outcome) }
+  expect agent.phase() == :seeking
 }
