@@ -10,6 +10,7 @@ must only panic explicitly
 import ./crowd { Census }
 import ./rewards { Tally }
 import ./search { Search }
+import ./seat { Seat }
 import ./settings
 
 pub type Positive = settings.Positive
@@ -33,7 +34,7 @@ Refusal is Shown {
 
 pub type Phase = exploring | seeking | settled
 
-type State = exploring | seeking(Search) | settled(Size)
+type State = exploring | seeking(Search) | settled(Seat)
 
 pub type Agent {
   pub readonly settings: Settings,
@@ -56,7 +57,11 @@ spec fn State.fits(self, settings: Settings, chosen: Size?) -> Bool {
         and (if search.trial is some(trial) { trial.option < settings.options })
         and (chosen is none or chosen == search.trial?.option)
     }
-    :settled(option) => option < settings.options and (chosen is none or chosen == option)
+    :settled(seat) => {
+      seat.option < settings.options
+        and seat.collisions_in_a_row < settings.collision_limit
+        and (chosen is none or chosen == seat.option)
+    }
   }
 }
 
@@ -78,7 +83,7 @@ pub fn Agent.choose(edit self, random: u64) -> Size {
   option = match edit @state {
     :exploring => Int(random % u64(@settings.options))
     :seeking(search) => search.choose(random)
-    :settled(held) => held
+    :settled(seat) => seat.option
   }
 
   @chosen = option
@@ -100,6 +105,18 @@ pub fn Agent.observe(edit self, outcome: Outcome) fails Refusal {
     }
   }
 
+  // A settled agent gives up its option at the set number of collisions in a row, and not before.
+  claim if succeeds and outcome is :collision and (old self).held_option() is some(held) {
+    in_a_row = if old @chosen == held { (old self).collisions_in_a_row() + 1 } else { 0 }
+    if in_a_row == @settings.collision_limit {
+      @phase() == :seeking
+    } else {
+      @held_option() == held and @collisions_in_a_row() == in_a_row
+    }
+  }
+
+  claim if succeeds and outcome is :reward(_) { @collisions_in_a_row() == 0 }
+
   option = @chosen else fail :nothing_chosen
   if outcome is :reward(reward) {
     if not reward.is_finite() { fail :reward_not_finite }
@@ -116,7 +133,11 @@ fn Agent.note_collision(edit self) {
   match edit @state {
     :exploring => @note_explored(collided: true)
     :seeking(search) => search.note_collision()
-    :settled(_) => {}
+    :settled(seat) => if seat.collisions_in_a_row + 1 < @settings.collision_limit {
+      seat.note_collision()
+    } else {
+      @state = :seeking(@new_search())
+    }
   }
 }
 
@@ -126,9 +147,9 @@ fn Agent.note_reward(edit self, option: Size) {
   match edit @state {
     :exploring => @note_explored(collided: false)
     :seeking(search) => if search.note_reward(@settings.confirm_rounds) {
-      @state = :settled(option)
+      @state = :settled(Seat.new(option))
     }
-    :settled(_) => {}
+    :settled(seat) => seat.note_reward()
   }
 }
 
@@ -151,7 +172,12 @@ pub fn Agent.phase(self) -> Phase {
 
 // The option that this agent has settled on, if it has one.
 pub fn Agent.held_option(self) -> Size? {
-  if @state is :settled(option) { option } else { none }
+  if @state is :settled(seat) { seat.option } else { none }
+}
+
+// How many of the latest rounds, in a row, were collisions on the held option.
+pub fn Agent.collisions_in_a_row(self) -> Size {
+  if @state is :settled(seat) { seat.collisions_in_a_row } else { 0 }
 }
 
 // How many agents there seem to be, including this one, going by the rounds spent exploring.

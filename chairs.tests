@@ -92,3 +92,30 @@ test "a collision starts the confirmation over" {
   for outcome in [Outcome.reward(3.0), :collision, :reward(3.0)] { _ = agent.play(1, outcome) }
   expect agent.phase() == :seeking
 }
+
+// The same agent, once it has settled on option 0, which is its second best.
+fn settler(settings: Settings = settings_for_four) -> Agent {
+  var agent = seeker(settings)
+  for _ in 0..settings.confirm_rounds { _ = agent.play(1, :reward(3.0)) }
+  agent
+}
+
+test "a settled agent gives up its option at the set number of collisions in a row" {
+  collision_limit = each(1, 2, 8)
+  var agent = settler(Settings { ..settings_for_four, collision_limit })
+  for so_far in 0..collision_limit {
+    expect agent.held_option() == 0 and agent.collisions_in_a_row() == so_far
+    expect agent.play(0, :collision) == 0
+  }
+
+  expect agent.phase() == :seeking and agent.held_option() is none
+  expect agent.play(0, :collision) == 2
+}
+
+test "collisions that aren't in a row never unseat an agent" {
+  var agent = settler(Settings { ..settings_for_four, collision_limit: 3 })
+  for _ in 0..20 {
+    for outcome in [Outcome.collision, :collision, :reward(3.0)] { _ = agent.play(0, outcome) }
+    expect agent.held_option() == 0
+  }
+}

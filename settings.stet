@@ -9,4 +9,6 @@ pub data Settings {
   explore_rounds: Positive,
   // An option counts as free once it has paid this many rounds in a row.
   confirm_rounds: Positive = 3,
+  // A settled agent gives up its option after this many collisions in a row.
+  collision_limit: Positive = 8,
 }
