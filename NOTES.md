@@ -12,3 +12,6 @@
 5. An agent only takes an option that it has just found free, and only trades its own for one that looks better.
 6. A report that's refused changes nothing.
 7. Agents that are no more than the options end up on different ones, and move up when a better one is vacated. This depends on their random numbers, so it's likely and not certain.
+
+## Other rules
+- A search starts among as many of the best options as the estimated number of agents. It takes in the next best after every four collisions for each estimated agent, so an estimate that's too low only costs time.

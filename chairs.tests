@@ -80,6 +80,14 @@ test "a seeker tries as many of the best options as there are agents" {
   expect agent.phase() == :seeking and agent.estimated_agents() == 2
 }
 
+test "a search that keeps colliding takes in one more option at a time" {
+  var agent = seeker()
+  for option in [0, 3, 1, 1] {
+    // The number 11 picks the last of two, three or four options.
+    for _ in 0..8 { expect agent.play(11, :collision) == option }
+  }
+}
+
 test "a seeker stays with a free option, and settles once it's confirmed" {
   var agent = seeker()
   expect agent.play(1, :reward(3.0)) == 0 and agent.held_option() is none

@@ -1,0 +1,35 @@
+// Several agents act in the same rounds. The seeds are fixed, so each test always plays the same.
+
+import chairs { Settings }
+import ./world { World }
+
+// From best to worst, the options are 3, 1, 5, 0, 4 and 2.
+const chances = [0.45, 0.8, 0.1, 0.95, 0.25, 0.62]
+const best_first = [3, 1, 5, 0, 4, 2]
+const usual = Settings { options: 6, explore_rounds: 4000 }
+
+fn best(count: Size) -> List<Int> { best_first[..count].sorted() }
+
+test "agents count each other, and settle on the best options" {
+  count = each(1..=6)
+  var world = World.new(chances, each(0..10))
+  world.join(count, usual)
+  _ = world.run(usual.explore_rounds + 1000)
+  expect world.agents.all(agent => agent.estimated_agents() == count)
+  expect world.held() == best(count)
+}
+
+test "agents that count too few rivals still end up on different options" {
+  var world = World.new(chances, each(0..30))
+  world.join(6, Settings { ..usual, explore_rounds: 2 })
+  _ = world.run(2000)
+  expect world.held() == best(6)
+}
+
+test "with too many agents, the extra ones keep looking" {
+  var world = World.new(chances, each(0..10))
+  world.join(8, Settings { ..usual, explore_rounds: 500 })
+  _ = world.run(3000)
+  expect world.held() == best(6)
+  expect world.agents.count(agent => agent.phase() == :seeking) == 2
+}
