@@ -13,6 +13,8 @@ import ./search { Search }
 import ./seat { Seat }
 import ./settings
 
+pub type Interval = settings.Interval
+
 pub type Positive = settings.Positive
 
 pub type Settings = settings.Settings
@@ -32,7 +34,8 @@ Refusal is Shown {
   }
 }
 
-pub type Phase = exploring | seeking | settled
+// An agent that's `checking` is trying another option, and still holds its own.
+pub type Phase = exploring | seeking | settled | checking
 
 type State = exploring | seeking(Search) | settled(Seat)
 
@@ -60,7 +63,10 @@ spec fn State.fits(self, settings: Settings, chosen: Size?) -> Bool {
     :settled(seat) => {
       seat.option < settings.options
         and seat.collisions_in_a_row < settings.collision_limit
-        and (chosen is none or chosen == seat.option)
+        and (if seat.check is some(trial) {
+          trial.option < settings.options and trial.option != seat.option
+        })
+        and (chosen is none or chosen == seat.in_use())
     }
   }
 }
@@ -79,11 +85,16 @@ pub fn Agent.choose(edit self, random: u64) -> Size {
   // Choosing teaches the agent nothing.
   claim identical(@tallies, old @tallies) and identical(@census, old @census)
 
+  // It never costs an agent its option, and never takes one away during a run of collisions.
+  claim @held_option() == (old self).held_option()
+  claim @collisions_in_a_row() == (old self).collisions_in_a_row()
+  claim if @collisions_in_a_row() > 0 { @held_option() == result }
+
   if @chosen is some(option) { return option }
   option = match edit @state {
     :exploring => Int(random % u64(@settings.options))
     :seeking(search) => search.choose(random)
-    :settled(seat) => seat.option
+    :settled(seat) => seat.choose(random, @tallies, @settings)
   }
 
   @chosen = option
@@ -117,6 +128,16 @@ pub fn Agent.observe(edit self, outcome: Outcome) fails Refusal {
 
   claim if succeeds and outcome is :reward(_) { @collisions_in_a_row() == 0 }
 
+  // A reward never unseats an agent, and only moves it to the paying option, if that looks better.
+  claim if succeeds and outcome is :reward(_) and (old self).held_option() is some(held) {
+    @held_option() == held
+      or (@held_option() is some(next)
+        and old @chosen == next
+        and @mean_reward(next) is some(better)
+        and @mean_reward(held) is some(worse)
+        and better > worse)
+  }
+
   option = @chosen else fail :nothing_chosen
   if outcome is :reward(reward) {
     if not reward.is_finite() { fail :reward_not_finite }
@@ -133,11 +154,7 @@ fn Agent.note_collision(edit self) {
   match edit @state {
     :exploring => @note_explored(collided: true)
     :seeking(search) => search.note_collision()
-    :settled(seat) => if seat.collisions_in_a_row + 1 < @settings.collision_limit {
-      seat.note_collision()
-    } else {
-      @state = :seeking(@new_search())
-    }
+    :settled(seat) => if not seat.survive_collision(@settings) { @state = :seeking(@new_search()) }
   }
 }
 
@@ -147,9 +164,9 @@ fn Agent.note_reward(edit self, option: Size) {
   match edit @state {
     :exploring => @note_explored(collided: false)
     :seeking(search) => if search.note_reward(@settings.confirm_rounds) {
-      @state = :settled(Seat.new(option))
+      @state = :settled(Seat.new(option, @settings))
     }
-    :settled(seat) => seat.note_reward()
+    :settled(seat) => seat.note_reward(@tallies, @settings)
   }
 }
 
@@ -166,7 +183,7 @@ pub fn Agent.phase(self) -> Phase {
   match @state {
     :exploring => :exploring
     :seeking(_) => :seeking
-    :settled(_) => :settled
+    :settled(seat) => if seat.check is none { :settled } else { :checking }
   }
 }
 

@@ -52,7 +52,12 @@ test "a reward that isn't finite is refused, and the round stays open" {
   expect agent.reward_count(2) == 1 and agent.mean_reward(2) == -4.0
 }
 
-const settings_for_four = Settings { options: 4, explore_rounds: 6, confirm_rounds: 2 }
+const settings_for_four = Settings {
+  options: 4,
+  explore_rounds: 6,
+  confirm_rounds: 2,
+  trusted_rewards: 1,
+}
 
 // An agent that has just finished exploring. It ranks the options 2, 0, 3, 1, and counts 2 agents.
 fn seeker(settings: Settings = settings_for_four) -> Agent {
@@ -126,4 +131,66 @@ test "collisions that aren't in a row never unseat an agent" {
     for outcome in [Outcome.collision, :collision, :reward(3.0)] { _ = agent.play(0, outcome) }
     expect agent.held_option() == 0
   }
+}
+
+// Plays rounds that pay on option 0 until a check begins, and returns how many there were.
+fn Agent.wait_for_check(edit self, random: u64) -> Size {
+  for rounds in 0..=@settings.check_interval {
+    if @choose(random) != 0 { return rounds }
+    @observe(:reward(3.0))
+  }
+
+  panic("no check began")
+}
+
+test "a settled agent moves to a better option that it finds vacant" {
+  var agent = settler()
+  expect agent.wait_for_check(0) == 100 and agent.phase() == :checking
+  expect agent.play(0, :reward(4.0)) == 2 and agent.held_option() == 0
+  expect agent.play(0, :reward(4.0)) == 2 and agent.held_option() == 2
+  expect agent.phase() == :settled
+
+  // Nothing is better than that, so it stays.
+  for random in 0..300 { expect agent.play(u64(random), :reward(4.0)) == 2 }
+}
+
+test "a collision ends a check, and doesn't count against the held option" {
+  var agent = settler(Settings { ..settings_for_four, collision_limit: 1 })
+  _ = agent.wait_for_check(0)
+  if each(false, true) { _ = agent.play(0, :reward(4.0)) }
+  expect agent.play(0, :collision) == 2
+  expect agent.phase() == :settled and agent.choose(0) == 0
+}
+
+test "a vacant option that turns out no better is passed over" {
+  var agent = settler()
+  _ = agent.wait_for_check(0)
+  for reward in [2.0, 3.0] { expect agent.play(0, :reward(reward)) == 2 }
+  expect agent.mean_reward(2) == agent.mean_reward(0)
+  expect agent.phase() == :settled and agent.choose(0) == 0
+}
+
+test "the wait between checks runs from the whole interval down to half of it" {
+  var agent = settler(Settings { ..settings_for_four, check_interval: 10 })
+  var waits = List<Size>()
+  for random in 0..8 {
+    waits.push(agent.wait_for_check(u64(random)))
+    agent.observe(:collision)
+  }
+
+  expect waits == [10, 10, 9, 8, 7, 6, 5, 10]
+}
+
+test "a check that falls due waits for a run of collisions to end" {
+  var agent = settler(Settings { ..settings_for_four, check_interval: 2 })
+  for _ in 0..5 { expect agent.play(0, :collision) == 0 }
+  expect agent.play(0, :reward(3.0)) == 0
+  expect agent.choose(0) == 2
+}
+
+test "an option with too few rewards to judge is checked, though it looks worse" {
+  (random, option) = each((0, 1), (1, 2), (2, 3))
+  var agent = settler(Settings { ..settings_for_four, trusted_rewards: 2 })
+  _ = agent.wait_for_check(u64(random))
+  expect agent.chosen == option
 }

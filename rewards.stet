@@ -14,6 +14,11 @@ pub fn Tally.add(edit self, reward: F64) {
   @mean = mean + (reward / F64(@count) - mean / F64(@count))
 }
 
+// Whether both options have paid, and this one has the higher mean.
+pub fn Tally.beats(self, other: Tally) -> Bool {
+  @mean is some(mine) and other.mean is some(theirs) and mine > theirs
+}
+
 // Returns every option, with the most promising first and ties in order of number. One that has
 // never paid comes ahead of the rest, since the likely reason is that a rival prefers it.
 pub fn rank(tallies: [Tally]) -> List<Size> {

@@ -6,6 +6,8 @@ fn tally_of(rewards: [F64]) -> Tally {
 
 expect tally_of([]) == Tally { count: 0, mean: none }
 expect tally_of([1.0, -2.0, 7.0, 2.0]) == Tally { count: 4, mean: 2.0 }
+expect tally_of([2.0]).beats(tally_of([1.0])) and not tally_of([1.0]).beats(tally_of([1.0]))
+expect not tally_of([]).beats(tally_of([-1.0]))
 
 test "the mean is the total over the count" (first: i16, rest: List<i16>) {
   rewards = ([first] + rest).map(reward => F64(reward))

@@ -1,12 +1,10 @@
 // An agent's search for a free option among the best ones.
 
 import ./settings { Positive }
+import ./trial { Trial }
 
 // With a right estimate, a search seldom collides this many times for each agent.
 const collisions_per_agent = 4
-
-// An option that's being tried, and how many rounds in a row it has been free.
-pub data Trial { option: Size, free_rounds: Size = 0 }
 
 pub type Search {
   // Every option, with the most promising first, as they stood when the search began.
@@ -32,7 +30,7 @@ fn Search.width(self) -> Positive {
 // Stays with an option that's been free so far, and otherwise picks one of the best at random.
 // Agents that went through them in a fixed order could collide with each other forever.
 pub fn Search.choose(edit self, random: u64) -> Size {
-  trial = @trial else Trial { option: @ranking[Int(random % u64(@width()))] }
+  trial = @trial else Trial.new(@ranking[Int(random % u64(@width()))])
   @trial = trial
   trial.option
 }
@@ -45,6 +43,5 @@ pub fn Search.note_collision(edit self) {
 // Returns true if the option on trial has now been free for long enough to settle on.
 pub fn Search.note_reward(edit self, confirm_rounds: Positive) -> Bool {
   edit trial = @trial else panic("a round's outcome comes after its choice")
-  trial.free_rounds += 1
-  trial.free_rounds >= confirm_rounds
+  trial.note_reward(confirm_rounds)
 }

@@ -2,6 +2,9 @@
 
 pub type Positive = Size where it >= 1
 
+// An interval of one round would leave no room for agents to fall out of step.
+pub type Interval = Size where it >= 2
+
 pub data Settings {
   // How many options there are. They're numbered from 0, in the same way for every agent.
   options: Positive,
@@ -11,4 +14,9 @@ pub data Settings {
   confirm_rounds: Positive = 3,
   // A settled agent gives up its option after this many collisions in a row.
   collision_limit: Positive = 8,
+  // A settled agent checks for a better vacancy after at most this many rounds on its own option,
+  // and at least half as many.
+  check_interval: Interval = 100,
+  // An option that has paid fewer rewards than this is worth checking, however poor they were.
+  trusted_rewards: Positive = 30,
 }

@@ -33,3 +33,44 @@ test "with too many agents, the extra ones keep looking" {
   expect world.held() == best(6)
   expect world.agents.count(agent => agent.phase() == :seeking) == 2
 }
+
+test "when an agent leaves, the others move up" {
+  var world = World.new(chances, each(0..10))
+  world.join(4, usual)
+  _ = world.run(usual.explore_rounds + 1000)
+  leaver = each(best_first[..3])
+  world.agents.retain(agent => agent.held_option() != leaver)
+  _ = world.run(3000)
+  expect world.held() == best(3)
+}
+
+test "a latecomer takes the best free option, and unseats nobody" {
+  var world = World.new(chances, each(0..20))
+  world.join(3, usual)
+  _ = world.run(usual.explore_rounds + 1000)
+  before = world.agents.map(agent => agent.held_option())
+  world.join(1, usual)
+  _ = world.run(usual.explore_rounds + 3000)
+  expect world.agents[..3].map(agent => agent.held_option()) == before
+  expect world.held() == best(4)
+}
+
+test "a latecomer finds the best option when it's vacated, though it has hardly seen it pay" {
+  var world = World.new(chances, each(0..20))
+  world.join(1, usual)
+  _ = world.run(usual.explore_rounds + 100)
+  world.join(1, usual)
+  _ = world.run(usual.explore_rounds + 1000)
+  _ = world.agents.remove(0)
+  _ = world.run(3000)
+  expect world.held() == best(1)
+}
+
+test "settled agents seldom collide, and their checks unseat nobody" {
+  var world = World.new(chances, each(0..10))
+  world.join(5, usual)
+  _ = world.run(usual.explore_rounds + 1000)
+  before = world.agents.map(agent => agent.held_option())
+  expect world.run(5000) < 0.03
+  expect world.agents.map(agent => agent.held_option()) == before
+}
