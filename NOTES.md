@@ -17,5 +17,5 @@
 - A search starts among as many of the best options as the estimated number of agents. It takes in the next best after every four collisions for each estimated agent, so an estimate that's too low only costs time.
 - A check goes to one option, picked at random from those that look better than the held one or have paid fewer than `trusted_rewards` times. If there's none, the agent stays where it is.
 - A collision during a check ends the check, and doesn't count towards `collision_limit`. A check that falls due during a run of collisions waits for the next reward.
-- A check only ends in a move if the option's mean, with the check's own rewards, is strictly higher than the held one's.
+- A check goes on only while the option's mean, with the check's own rewards, is strictly higher than the held one's. After `confirm_rounds` such rounds, the agent moves.
 - An agent that gives up its option searches again with all that it has learned, and doesn't explore again.

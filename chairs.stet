@@ -164,7 +164,7 @@ fn Agent.note_reward(edit self, option: Size) {
   match edit @state {
     :exploring => @note_explored(collided: false)
     :seeking(search) => if search.note_reward(@settings.confirm_rounds) {
-      @state = :settled(Seat.new(option, @settings))
+      @state = :settled(Seat.new(option))
     }
     :settled(seat) => seat.note_reward(@tallies, @settings)
   }

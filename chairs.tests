@@ -165,8 +165,15 @@ test "a collision ends a check, and doesn't count against the held option" {
 test "a vacant option that turns out no better is passed over" {
   var agent = settler()
   _ = agent.wait_for_check(0)
-  for reward in [2.0, 3.0] { expect agent.play(0, :reward(reward)) == 2 }
+  for reward in [4.0, 1.0] { expect agent.play(0, :reward(reward)) == 2 }
   expect agent.mean_reward(2) == agent.mean_reward(0)
+  expect agent.phase() == :settled and agent.choose(0) == 0
+}
+
+test "a check ends as soon as its option stops looking better" {
+  var agent = settler()
+  _ = agent.wait_for_check(0)
+  expect agent.play(0, :reward(0.0)) == 2
   expect agent.phase() == :settled and agent.choose(0) == 0
 }
 
@@ -178,7 +185,7 @@ test "the wait between checks runs from the whole interval down to half of it" {
     agent.observe(:collision)
   }
 
-  expect waits == [10, 10, 9, 8, 7, 6, 5, 10]
+  expect waits == [10, 9, 8, 7, 6, 5, 10, 9]
 }
 
 test "a check that falls due waits for a run of collisions to end" {

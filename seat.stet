@@ -7,16 +7,15 @@ import ./trial { Trial }
 pub type Seat {
   pub readonly option: Size,
   pub readonly collisions_in_a_row: Size = 0,
-  rounds_until_check: Size,
+  // This is none until the next round on the held option, whose random number decides it.
+  rounds_until_check: Size? = none,
   // The other option that the agent is away trying. It still holds its own.
   pub readonly check: Trial? = none,
 }
   // A check never interrupts a run of collisions, so "in a row" means in consecutive rounds.
   claim if @check is not none { @collisions_in_a_row == 0 }
 
-pub fn Seat.new(option: Size, settings: Settings) -> Seat {
-  Seat { option, rounds_until_check: settings.check_interval }
-}
+pub fn Seat.new(option: Size) -> Seat { Seat { option } }
 
 // The option that the agent is using, which during a check isn't the one that it holds.
 pub fn Seat.in_use(self) -> Size { @check?.option else @option }
@@ -24,31 +23,38 @@ pub fn Seat.in_use(self) -> Size { @check?.option else @option }
 pub fn Seat.choose(edit self, random: u64, tallies: [Tally], settings: Settings) -> Size {
   proved require @option < tallies.size
 
-  if @check is none and @rounds_until_check == 0 and @collisions_in_a_row == 0 {
-    @start_check(random, tallies, settings)
+  if @check is some(trial) { return trial.option }
+  if @rounds_until_check == 0 and @collisions_in_a_row == 0 {
+    @rounds_until_check = none
+    candidates = @worth_checking(tallies, settings)
+    if not candidates.is_empty() {
+      option = candidates[Int(random % u64(candidates.size))]
+      @check = Trial.new(option)
+      return option
+    }
   }
 
-  @in_use()
+  // Each wait is random, or agents that settled together would leave their options together, and
+  // collide on the same vacancy every time.
+  if @rounds_until_check is none {
+    early_by = Int(random % u64(settings.check_interval / 2 + 1))
+    @rounds_until_check = settings.check_interval - early_by
+  }
+
+  @option
 }
 
-// Picks one of the options that might be better, if there are any, and a time for the next check.
-fn Seat.start_check(edit self, random: u64, tallies: [Tally], settings: Settings) {
-  proved require @option < tallies.size and @collisions_in_a_row == 0
+// The other options that look better than the held one, or have paid too seldom to judge.
+fn Seat.worth_checking(self, tallies: [Tally], settings: Settings) -> List<Size> {
+  proved require @option < tallies.size
 
-  var candidates = List<Size>(), unused = random
+  var options = List<Size>()
   for option, tally in tallies {
     might_be_better = tally.count < settings.trusted_rewards or tally.beats(tallies[@option])
-    if option != @option and might_be_better { candidates.push(option) }
+    if option != @option and might_be_better { options.push(option) }
   }
 
-  if not candidates.is_empty() {
-    @check = Trial.new(candidates[Int(random % u64(candidates.size))])
-    unused /= u64(candidates.size)
-  }
-
-  // Agents that kept in step would collide on the same vacancy every time.
-  early_by = Int(unused % u64(settings.check_interval / 2 + 1))
-  @rounds_until_check = settings.check_interval - early_by
+  options
 }
 
 // Returns false if this is the collision at which the agent has to give up its option.
@@ -70,14 +76,17 @@ pub fn Seat.note_reward(edit self, tallies: [Tally], settings: Settings) {
 
   @collisions_in_a_row = 0
   if edit @check is some(trial) {
-    if not trial.note_reward(settings.confirm_rounds) { return }
-    if tallies[trial.option].beats(tallies[@option]) { @option = trial.option }
-    @check = none
+    if not tallies[trial.option].beats(tallies[@option]) {
+      // Going back at once leaves a rival less time to mistake the held option for a free one.
+      @check = none
+    } else if trial.note_reward(settings.confirm_rounds) {
+      self = Seat.new(trial.option)
+    }
   } else {
     @count_down()
   }
 }
 
 fn Seat.count_down(edit self) {
-  if @rounds_until_check > 0 { @rounds_until_check -= 1 }
+  if @rounds_until_check is some(rounds) and rounds > 0 { @rounds_until_check = rounds - 1 }
 }

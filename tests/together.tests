@@ -74,3 +74,18 @@ test "settled agents seldom collide, and their checks unseat nobody" {
   expect world.run(5000) < 0.03
   expect world.agents.map(agent => agent.held_option()) == before
 }
+
+test "agents that settle together on little data seldom take an absent holder's option" {
+  var unseated = 0
+  for seed in 0..40 {
+    var world = World.new(chances, seed)
+    world.join(4, Settings { ..usual, explore_rounds: 2 })
+    for _ in 0..2000 {
+      holders = world.held().size
+      _ = world.run(1)
+      if world.held().size < holders { unseated += 1 }
+    }
+  }
+
+  expect unseated <= 4
+}
