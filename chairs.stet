@@ -220,3 +220,14 @@ pub fn Agent.mean_reward(self, option: Size) -> F64? {
 
 // Every option, from the highest mean reward to the lowest, after any that have never paid.
 pub fn Agent.ranking(self) -> List<Size> { rewards.rank(@tallies) }
+
+// For proofs: how many rounds an option that's on trial has been free, or 0 for any other option.
+pub spec fn Agent.free_rounds_on(self, option: Size) -> Int {
+  trial = match @state {
+    :exploring => none
+    :seeking(search) => search.trial
+    :settled(seat) => seat.check
+  }
+
+  if trial is some(tried) and tried.option == option { tried.free_rounds } else { 0 }
+}

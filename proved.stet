@@ -1,0 +1,69 @@
+// Laws about an agent's whole life, whatever its settings, random numbers and outcomes. Each plays
+// a real agent, and keeps its own count of what happens, as an onlooker would. The package's users
+// can't import this file.
+
+import ./chairs { Agent, Outcome, Settings }
+
+// If the outcome is refused, the next Round carries on with the same choice.
+pub data Round { random: u64, outcome: Outcome }
+
+// An option's count is the number of rounds in which it paid, so no collision is ever among them.
+pub fn counts_only_rewards(settings: Settings, rounds: [Round], watched: Size) -> Bool {
+  require watched < settings.options
+
+  claim result
+
+  var agent = Agent.new(settings), paid = 0
+  for round in rounds {
+    invariant agent.settings == settings and agent.reward_count(watched) == paid
+
+    option = agent.choose(round.random)
+    agent.observe(round.outcome) catch _ { continue }
+    if option == watched and round.outcome is :reward(_) { paid += 1 }
+  }
+
+  agent.reward_count(watched) == paid
+}
+
+// An agent is left without its option exactly when it has collided there in the set number of
+// consecutive rounds.
+pub fn gives_up_at_the_limit(settings: Settings, rounds: [Round]) -> Bool {
+  claim result
+
+  var agent = Agent.new(settings), in_a_row = 0
+  for round in rounds {
+    invariant agent.settings == settings and agent.collisions_in_a_row() == in_a_row
+
+    held = agent.held_option()
+    option = agent.choose(round.random)
+    agent.observe(round.outcome) catch _ { continue }
+    in_a_row = if held == option and round.outcome is :collision { in_a_row + 1 } else { 0 }
+
+    gave_up = held is not none and agent.held_option() is none
+    if gave_up != (in_a_row == settings.collision_limit) { return false }
+    if gave_up { in_a_row = 0 }
+  }
+
+  true
+}
+
+// An agent only comes to hold an option that has just paid it in the set number of consecutive
+// rounds, so it never takes one that a rival used in any of them.
+pub fn takes_only_free_options(settings: Settings, rounds: [Round], watched: Size) -> Bool {
+  claim result
+
+  var agent = Agent.new(settings), in_a_row = 0
+  for round in rounds {
+    invariant agent.settings == settings and 0 <= agent.free_rounds_on(watched) <= in_a_row
+
+    held = agent.held_option()
+    option = agent.choose(round.random)
+    agent.observe(round.outcome) catch _ { continue }
+    in_a_row = if option == watched and round.outcome is :reward(_) { in_a_row + 1 } else { 0 }
+
+    took = held != watched and agent.held_option() == watched
+    if took and in_a_row < settings.confirm_rounds { return false }
+  }
+
+  true
+}
