@@ -201,3 +201,55 @@ test "an option with too few rewards to judge is checked, though it looks worse"
   _ = agent.wait_for_check(u64(random))
   expect agent.chosen == option
 }
+
+type Small = Int where 1 <= it <= 4
+
+// Each step lasts for several rounds, so that runs of rewards and of collisions are common.
+data Step { random: u64, reward: i8?, rounds: Small }
+
+test "in every phase, the reports agree with a plain log of the rounds" (
+  options: Small,
+  explore_rounds: Small,
+  confirm_rounds: Small,
+  collision_limit: Small,
+  steps: List<Step>,
+) {
+  settings = Settings {
+    options,
+    explore_rounds,
+    confirm_rounds,
+    collision_limit,
+    check_interval: 2,
+  }
+
+  var agent = Agent.new(settings), log = List<(Size, i8?)>()
+  for step in steps {
+    for _ in 0..step.rounds {
+      outcome: Outcome = if step.reward is some(reward) { :reward(F64(reward)) } else { :collision }
+      log.push((agent.play(step.random, outcome), step.reward))
+      expect (agent.phase() == :exploring) == (log.size < explore_rounds)
+    }
+  }
+
+  for option in 0..options {
+    paid = log.filter(entry => entry.0 == option).filter_map(entry => entry.1.map(n => F64(n)))
+    expect agent.reward_count(option) == paid.size
+    match agent.mean_reward(option) {
+      some(mean) => expect (mean - paid.sum() / F64(paid.size)).abs() < 1e-9
+      none => expect paid.is_empty()
+    }
+  }
+
+  // Only the rounds spent exploring count towards the estimate.
+  var census = Census.new()
+  for entry in log.first_items(explore_rounds) { census.add(collided: entry.1 is none) }
+  expect agent.estimated_agents() == census.agents(options)
+}
+
+test "the largest settings and random numbers work" {
+  most = 1 << 56
+  var agent = settler(Settings { ..settings_for_four, collision_limit: most, check_interval: most })
+  for outcome in [Outcome.collision, :reward(3.0)] {
+    expect agent.play(u64.max_value(), outcome) == 0
+  }
+}

@@ -22,8 +22,10 @@ pub fn Census.agents(self, options: Size) -> Size {
 
   claim 1 <= result <= options
   claim if @collisions == 0 { result == 1 }
+  claim if @collisions == @rounds and @rounds > 0 { result == options }
 
   if @collisions == 0 { return 1 }
+  if @collisions == @rounds { return options }
   free_share = F64(@rounds - @collisions) / F64(@rounds)
   miss_chance = F64(options - 1) / F64(options)
 

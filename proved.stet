@@ -2,6 +2,8 @@
 // a real agent, and keeps its own count of what happens, as an onlooker would. The package's users
 // can't import this file.
 
+must only panic explicitly
+
 import ./chairs { Agent, Outcome, Settings }
 
 // If the outcome is refused, the next Round carries on with the same choice.
