@@ -1,7 +1,7 @@
 # Notes
 
 ## Open questions about the spec
-- **What should happen when there are more agents than options?** The spec caps the estimate at the number of options, and gives an agent no way to sit out a round. So the extra agents keep looking, and keep colliding with the others.
+- **What should happen when there are more agents than options?** The spec caps the estimate at the number of options, and gives an agent no way to sit out a round. So the extra agents keep looking, and keep colliding with the others. If there are several times too many, no option stays free and nobody settles.
 - **Should the estimated number of agents follow arrivals and departures?** The spec makes it once, from exploring, so it's fixed after that. Settling doesn't depend on its being right.
 
 ## Rules that must always hold
