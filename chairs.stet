@@ -85,7 +85,7 @@ pub fn Agent.choose(edit self, random: u64) -> Size {
   // Choosing teaches the agent nothing.
   claim identical(@tallies, old @tallies) and identical(@census, old @census)
 
-  // It never costs an agent its option, and never takes one away during a run of collisions.
+  // Choosing never changes the held option, and an agent stays on it during a run of collisions.
   claim @held_option() == (old self).held_option()
   claim @collisions_in_a_row() == (old self).collisions_in_a_row()
   claim if @collisions_in_a_row() > 0 { @held_option() == result }

@@ -17,8 +17,6 @@ pub fn counts_only_rewards(settings: Settings, rounds: [Round], watched: Size) -
 
   var agent = Agent.new(settings), paid = 0
   for round in rounds {
-    invariant agent.settings == settings and agent.reward_count(watched) == paid
-
     option = agent.choose(round.random)
     agent.observe(round.outcome) catch _ { continue }
     if option == watched and round.outcome is :reward(_) { paid += 1 }
