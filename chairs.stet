@@ -72,7 +72,7 @@ spec fn State.fits(self, settings: Settings, chosen: Size?) -> Bool {
 }
 
 pub fn Agent.new(settings: Settings) -> Agent {
-  tallies = List.filled(settings.options, Tally {})
+  tallies = List.filled(settings.options, Tally.new())
   Agent { settings, chosen: none, tallies, census: Census.new(), state: :exploring }
 }
 
@@ -214,6 +214,9 @@ pub fn Agent.reward_count(self, option: Size) -> Size {
 // The mean of those rewards, or none if there haven't been any.
 pub fn Agent.mean_reward(self, option: Size) -> F64? {
   require option < @settings.options
+
+  claim (result is none) == (@reward_count(option) == 0)
+  claim if result is some(mean) { mean.is_finite() }
 
   @tallies[option].mean
 }

@@ -25,6 +25,35 @@ pub fn counts_only_rewards(settings: Settings, rounds: [Round], watched: Size) -
   agent.reward_count(watched) == paid
 }
 
+// An option has a mean once it has paid, and that's between the least and the greatest of its
+// rewards.
+pub fn mean_stays_among_rewards(settings: Settings, rounds: [Round], watched: Size) -> Bool {
+  require watched < settings.options
+
+  claim result
+
+  var agent = Agent.new(settings), has_paid = false
+  var least = F64.infinity(), greatest = -F64.infinity()
+  for round in rounds {
+    invariant agent.settings == settings and not least.is_nan() and not greatest.is_nan()
+    invariant (agent.mean_reward(watched) is not none) == has_paid
+    invariant if agent.mean_reward(watched) is some(mean) { least <= mean <= greatest }
+
+    option = agent.choose(round.random)
+    agent.observe(round.outcome) catch _ { continue }
+    if option == watched and round.outcome is :reward(reward) {
+      has_paid = true
+      least = min(least, reward)
+      greatest = max(greatest, reward)
+    }
+  }
+
+  match agent.mean_reward(watched) {
+    some(mean) => has_paid and least <= mean <= greatest
+    none => not has_paid
+  }
+}
+
 // An agent is left without its option exactly when it has collided there in the set number of
 // consecutive rounds.
 pub fn gives_up_at_the_limit(settings: Settings, rounds: [Round]) -> Bool {

@@ -1,17 +1,39 @@
 // What one agent has learned about the options, from the rewards that it got. Collisions never
 // reach this module.
 
-// The rewards that one option has paid. The mean is none until there has been one.
-pub data Tally { count: Size = 0, mean: F64? = none }
+// The rewards that one option has paid.
+pub type Tally { pub readonly count: Size = 0, pub readonly mean: F64? = none }
+  claim (@mean is none) == (@count == 0)
+  claim if @mean is some(mean) { mean.is_finite() }
+
+pub fn Tally.new() -> Tally { Tally {} }
 
 pub fn Tally.add(edit self, reward: F64) {
-  claim @count == old @count + 1 and @mean is not none
+  proved require reward.is_finite()
+
+  claim @count == old @count + 1
+
+  // The first reward is the mean, and each later one only draws the mean towards itself.
+  spec before = old @mean else reward
+  claim @mean is some(after) and (before <= after <= reward or reward <= after <= before)
+
+  // It goes the right share of the way, apart from rounding.
+  claim if before.abs() <= 1e50 and reward.abs() <= 1e50 and @mean is some(after) {
+    error = after - (before + (reward - before) / F64(@count))
+    error.abs() <= 1e-14 * (before.abs() + reward.abs()) + 1e-50
+  }
 
   @count += 1
   mean = @mean else reward
 
   // Each is divided first, since the difference of two finite numbers can overflow.
-  @mean = mean + (reward / F64(@count) - mean / F64(@count))
+  moved = mean + (reward / F64(@count) - mean / F64(@count))
+
+  // Rounding isn't known to overshoot, but only the clamp proves that for every finite number.
+  // These comparisons are cheaper than `min` and `max`, which look out for NaNs.
+  low = if mean < reward { mean } else { reward }
+  high = if mean > reward { mean } else { reward }
+  @mean = moved.clamp(low, high)
 }
 
 // Whether both options have paid, and this one has the higher mean.

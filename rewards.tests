@@ -1,5 +1,5 @@
 fn tally_of(rewards: [F64]) -> Tally {
-  var tally = Tally {}
+  var tally = Tally.new()
   for reward in rewards { tally.add(reward) }
   tally
 }
@@ -20,12 +20,23 @@ test "a steady reward is its own mean, so equal options stay tied" {
   expect tally_of(List.filled(1000, reward)).mean == reward
 }
 
+// A sum that overflowed would be clamped to something finite, so this looks at the value too.
 test "the largest rewards don't overflow the mean" (signs: List<Bool>) {
-  var tally = Tally {}
+  var tally = Tally.new(), total = 0.0
   for is_positive in signs {
-    tally.add(if is_positive { F64.max_value() } else { -F64.max_value() })
+    sign = if is_positive { 1.0 } else { -1.0 }
+    tally.add(sign * F64.max_value())
+    total += sign
     expect tally.mean is some(mean) and mean.is_finite()
+    expect tally.mean is some(mean)
+      and (mean / F64.max_value() - total / F64(tally.count)).abs() < 1e-12
   }
+}
+
+test "a mean stays accurate over many rewards, whatever their scale" {
+  scale = each(1e-300, -1.0, 1e300)
+  tally = tally_of(List.filled_by(100_000, at => scale * F64(at % 10)))
+  expect tally.mean is some(mean) and (mean / scale - 4.5).abs() < 1e-9
 }
 
 test "options that never paid rank first, then higher means, then lower numbers" {
