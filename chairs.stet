@@ -222,7 +222,19 @@ pub fn Agent.mean_reward(self, option: Size) -> F64? {
 }
 
 // Every option, from the highest mean reward to the lowest, after any that have never paid.
-pub fn Agent.ranking(self) -> List<Size> { rewards.rank(@tallies) }
+// Ties are in order of number.
+pub fn Agent.ranking(self) -> List<Size> {
+  claim result.size == @settings.options
+  claim every option in result { option < @settings.options }
+  claim every option in 0..@settings.options { result.count_of(option) == 1 }
+  claim every at, second in result {
+    every first in result[..at] {
+      rewards.ranks_ahead(first, @mean_reward(first), second, @mean_reward(second))
+    }
+  }
+
+  rewards.rank(@tallies)
+}
 
 // For proofs: how many rounds an option that's on trial has been free, or 0 for any other option.
 pub spec fn Agent.free_rounds_on(self, option: Size) -> Int {

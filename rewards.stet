@@ -41,11 +41,27 @@ pub fn Tally.beats(self, other: Tally) -> Bool {
   @mean is some(mine) and other.mean is some(theirs) and mine > theirs
 }
 
-// Returns every option, with the most promising first and ties in order of number. One that has
-// never paid comes ahead of the rest, since the likely reason is that a rival prefers it.
+// The order of a ranking, with ties in order of number. An option that has never paid comes ahead
+// of the rest, since the likely reason is that a rival prefers it.
+pub spec fn ranks_ahead(first: Int, first_mean: F64?, second: Int, second_mean: F64?) -> Bool {
+  match (first_mean, second_mean) {
+    (none, none) => first < second
+    (none, some(_)) => true
+    (some(_), none) => false
+    (some(a), some(b)) => a > b or (a == b and first < second)
+  }
+}
+
+// Returns every option once, with the most promising first.
 pub fn rank(tallies: [Tally]) -> List<Size> {
   claim result.size == tallies.size
   claim every option in result { option < tallies.size }
+  claim every option in 0..tallies.size { result.count_of(option) == 1 }
+  claim every at, second in result {
+    every first in result[..at] {
+      ranks_ahead(first, tallies[first].mean, second, tallies[second].mean)
+    }
+  }
 
   options: List<Size> = List.filled_by(tallies.size, option => option)
   options.sorted_by(option => -(tallies[option].mean else F64.infinity()))

@@ -43,3 +43,24 @@ test "options that never paid rank first, then higher means, then lower numbers"
   tallies = [tally_of([-1.0]), tally_of([0.5]), tally_of([]), tally_of([2.0]), tally_of([0.5])]
   expect rank(tallies) == [2, 3, 1, 4, 0]
 }
+
+test "an option that never paid ranks ahead of the largest reward, and zeros of either sign tie" {
+  most = F64.max_value()
+  tallies = [[-most], [-0.0], [most], [0.0], [-0.0]].map(rewards => tally_of(rewards))
+  expect rank(tallies + [tally_of([])]) == [5, 2, 1, 3, 4, 0]
+}
+
+// The proof takes the standard library's sort on trust, and that sorts long lists another way.
+test "a long ranking with many ties is in order" {
+  rewards = [-1.0, 2.5, -0.0, 0.0]
+  tallies = List.filled_by(5000, option => tally_of(rewards[option % 5..].first_items(1)))
+
+  var expected = List<Size>()
+  for (first, last) in [(4, 4), (1, 1), (2, 3), (0, 0)] {
+    for option in 0..tallies.size {
+      if first <= option % 5 <= last { expected.push(option) }
+    }
+  }
+
+  expect rank(tallies) == expected
+}
