@@ -85,6 +85,11 @@ pub fn Agent.choose(edit self, random: u64) -> Size {
   // Choosing teaches the agent nothing.
   claim identical(@tallies, old @tallies) and identical(@census, old @census)
 
+  // Exploring can reach every option, and favors none.
+  claim if old @chosen is none and (old self).phase() == :exploring {
+    result == random % u64(@settings.options)
+  }
+
   // Choosing never changes the held option, and an agent stays on it during a run of collisions.
   claim @held_option() == (old self).held_option()
   claim @collisions_in_a_row() == (old self).collisions_in_a_row()
@@ -114,6 +119,14 @@ pub fn Agent.observe(edit self, outcome: Outcome) fails Refusal {
       @reward_count(option) == (old self).reward_count(option)
         and identical(@mean_reward(option), (old self).mean_reward(option))
     }
+  }
+
+  // The estimate goes by all the rounds spent exploring, and by no others.
+  claim if succeeds and (old self).phase() == :exploring {
+    @census.rounds == old @census.rounds + 1
+      and @census.collisions == old @census.collisions + if outcome is :collision { 1 } else { 0 }
+  } else {
+    identical(@census, old @census) and @estimated_agents() == (old self).estimated_agents()
   }
 
   // A settled agent gives up its option at the set number of collisions in a row, and not before.
@@ -160,6 +173,7 @@ fn Agent.note_collision(edit self) {
 
 fn Agent.note_reward(edit self, option: Size) {
   proved require @chosen is none and option < @settings.options
+  proved require if @state is :seeking(search) { search.trial is not none }
 
   match edit @state {
     :exploring => @note_explored(collided: false)
@@ -200,6 +214,10 @@ pub fn Agent.collisions_in_a_row(self) -> Size {
 // How many agents there seem to be, including this one, going by the rounds spent exploring.
 pub fn Agent.estimated_agents(self) -> Size {
   claim 1 <= result <= @settings.options
+  claim if @census.collisions == 0 { result == 1 }
+  claim if @census.collisions == @census.rounds and @census.rounds > 0 {
+    result == @settings.options
+  }
 
   @census.agents(@settings.options)
 }
@@ -235,6 +253,9 @@ pub fn Agent.ranking(self) -> List<Size> {
 
   rewards.rank(@tallies)
 }
+
+// For proofs: the rounds spent exploring so far.
+pub spec fn Agent.rounds_explored(self) -> Int { @census.rounds }
 
 // For proofs: how many rounds an option that's on trial has been free, or 0 for any other option.
 pub spec fn Agent.free_rounds_on(self, option: Size) -> Int {

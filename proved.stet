@@ -96,3 +96,50 @@ pub fn takes_only_free_options(settings: Settings, rounds: [Round], watched: Siz
 
   true
 }
+
+// An agent explores for exactly the set number of rounds. It then seeks, and never explores again.
+pub fn explores_for_the_set_rounds(settings: Settings, rounds: [Round]) -> Bool {
+  claim result
+
+  var agent = Agent.new(settings), played = 0
+  for round in rounds {
+    invariant agent.settings == settings
+    invariant (agent.phase() == :exploring) == (played < settings.explore_rounds)
+    invariant agent.rounds_explored() == min(played, settings.explore_rounds)
+
+    _ = agent.choose(round.random)
+    agent.observe(round.outcome) catch _ { continue }
+    played += 1
+    if played == settings.explore_rounds and agent.phase() != :seeking { return false }
+  }
+
+  (agent.phase() == :exploring) == (played < settings.explore_rounds)
+}
+
+// A seeker stays with an option for as long as it pays, and settles there as soon as it has paid in
+// the set number of consecutive rounds. Until then it goes on seeking.
+pub fn takes_a_free_option(settings: Settings, rounds: [Round], watched: Size) -> Bool {
+  claim result
+
+  var agent = Agent.new(settings), in_a_row = 0
+  for round in rounds {
+    invariant agent.settings == settings and 0 <= in_a_row < settings.confirm_rounds
+    invariant in_a_row == if agent.phase() == :seeking { agent.free_rounds_on(watched) } else { 0 }
+
+    was_seeking = agent.phase() == :seeking
+    option = agent.choose(round.random)
+    if in_a_row > 0 and option != watched { return false }
+    agent.observe(round.outcome) catch _ { continue }
+    if not was_seeking or option != watched { continue }
+
+    in_a_row = if round.outcome is :reward(_) { in_a_row + 1 } else { 0 }
+    if in_a_row == settings.confirm_rounds {
+      if agent.phase() != :settled or agent.held_option() != watched { return false }
+      in_a_row = 0
+    } else if agent.phase() != :seeking {
+      return false
+    }
+  }
+
+  true
+}

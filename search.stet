@@ -42,6 +42,8 @@ pub fn Search.note_collision(edit self) {
 
 // Returns true if the option on trial has now been free for long enough to settle on.
 pub fn Search.note_reward(edit self, confirm_rounds: Positive) -> Bool {
+  proved require @trial is not none
+
   edit trial = @trial else panic("a round's outcome comes after its choice")
   trial.note_reward(confirm_rounds)
 }
