@@ -267,3 +267,8 @@ pub spec fn Agent.free_rounds_on(self, option: Size) -> Int {
 
   if trial is some(tried) and tried.option == option { tried.free_rounds } else { 0 }
 }
+
+// For proofs: how many more rounds on the held option until a check falls due, if that's been set.
+pub spec fn Agent.rounds_until_check(self) -> Size? {
+  if @state is :settled(seat) { seat.rounds_until_check } else { none }
+}

@@ -4,7 +4,7 @@
 
 must only panic explicitly
 
-import ./chairs { Agent, Outcome, Settings }
+import ./chairs { Agent, Outcome, Phase, Settings }
 
 // If the outcome is refused, the next Round carries on with the same choice.
 pub data Round { random: u64, outcome: Outcome }
@@ -139,6 +139,114 @@ pub fn takes_a_free_option(settings: Settings, rounds: [Round], watched: Size) -
     } else if agent.phase() != :seeking {
       return false
     }
+  }
+
+  true
+}
+
+// Whether the agent reports a mean for both options, and the first is higher.
+fn looks_better(agent: Agent, option: Size, other: Size) -> Bool {
+  max(option, other) < agent.settings.options
+    and agent.mean_reward(option) is some(mean)
+    and agent.mean_reward(other) is some(other_mean)
+    and mean > other_mean
+}
+
+// Whether a settled agent has a reason to check an option, going by its reports.
+fn deserves_a_check(agent: Agent, option: Size) -> Bool {
+  option < agent.settings.options
+    and agent.held_option() is some(held)
+    and option != held
+    and (agent.reward_count(option) < agent.settings.trusted_rewards
+      or looks_better(agent, option, held))
+}
+
+// While some option deserves a check, an agent that has spent the whole interval on its own goes
+// off to check. Only a run of collisions can delay that, until the round after it ends.
+pub fn checks_when_due(settings: Settings, rounds: [Round], watched: Size) -> Bool {
+  claim result
+
+  var agent = Agent.new(settings), waited = 0
+  for round in rounds {
+    invariant agent.settings == settings and waited >= 0
+    invariant if agent.rounds_until_check() is some(left) {
+      agent.phase() == :settled and left <= max(settings.check_interval - waited, 0)
+    } else {
+      waited == 0
+    }
+
+    invariant if agent.chosen is not none and agent.phase() == :settled {
+      agent.rounds_until_check() is not none
+    }
+
+    if agent.chosen is none and not deserves_a_check(agent, watched) { waited = 0 }
+    is_due = agent.chosen is none
+      and waited >= settings.check_interval
+      and agent.collisions_in_a_row() == 0
+    option = agent.choose(round.random)
+    if is_due and (agent.phase() != :checking or agent.held_option() == option) { return false }
+
+    is_home = agent.held_option() == option
+    if not is_home { waited = 0 }
+    agent.observe(round.outcome) catch _ { continue }
+    waited = if is_home and agent.held_option() == option { waited + 1 } else { 0 }
+  }
+
+  true
+}
+
+// An agent only leaves its option for one that deserves a check, and only after at least half the
+// interval on it since it settled or last came back.
+pub fn checks_only_when_due(settings: Settings, rounds: [Round]) -> Bool {
+  claim result
+
+  var agent = Agent.new(settings), waited = 0
+  for round in rounds {
+    invariant agent.settings == settings and waited >= 0
+    invariant if agent.rounds_until_check() is some(left) {
+      agent.phase() == :settled and 2 * (waited + left) >= settings.check_interval
+    }
+
+    was_home = agent.phase() == :settled
+    option = agent.choose(round.random)
+    is_home = agent.held_option() == option
+    if was_home and not is_home {
+      if 2 * waited < settings.check_interval or not deserves_a_check(agent, option) {
+        return false
+      }
+    }
+
+    agent.observe(round.outcome) catch _ { continue }
+    waited = if is_home { waited + 1 } else { 0 }
+  }
+
+  true
+}
+
+// A check stays with its option for as long as that pays and looks better, and after the set number
+// of such rounds the agent moves there. Any other round ends the check with the agent back on its
+// own, so it's never away for longer than that.
+pub fn moves_to_a_better_vacancy(settings: Settings, rounds: [Round], watched: Size) -> Bool {
+  claim result
+
+  var agent = Agent.new(settings), in_a_row = 0
+  for round in rounds {
+    invariant agent.settings == settings and 0 <= in_a_row < settings.confirm_rounds
+    invariant in_a_row == if agent.phase() == :checking { agent.free_rounds_on(watched) } else { 0 }
+
+    held = agent.held_option()
+    option = agent.choose(round.random)
+    if in_a_row > 0 and option != watched { return false }
+    agent.observe(round.outcome) catch _ { continue }
+    if option != watched or held == watched { continue }
+    own = held else continue
+
+    is_better = round.outcome is :reward(_) and looks_better(agent, watched, own)
+    in_a_row = if is_better { in_a_row + 1 } else { 0 }
+    moves = in_a_row == settings.confirm_rounds
+    if moves { in_a_row = 0 }
+    if agent.held_option() != if moves { watched } else { own } { return false }
+    if agent.phase() != if in_a_row > 0 { Phase.checking } else { Phase.settled } { return false }
   }
 
   true

@@ -8,7 +8,7 @@ pub type Seat {
   pub readonly option: Size,
   pub readonly collisions_in_a_row: Size = 0,
   // This is none until the next round on the held option, whose random number decides it.
-  rounds_until_check: Size? = none,
+  pub readonly rounds_until_check: Size? = none,
   // The other option that the agent is away trying. It still holds its own.
   pub readonly check: Trial? = none,
 }
@@ -47,6 +47,13 @@ pub fn Seat.choose(edit self, random: u64, tallies: [Tally], settings: Settings)
 // The other options that look better than the held one, or have paid too seldom to judge.
 fn Seat.worth_checking(self, tallies: [Tally], settings: Settings) -> List<Size> {
   proved require @option < tallies.size
+
+  claim every option in result { option < tallies.size }
+  claim every option, tally in tallies {
+    result.has(option)
+      == (option != @option
+        and (tally.count < settings.trusted_rewards or tally.beats(tallies[@option])))
+  }
 
   var options = List<Size>()
   for option, tally in tallies {
