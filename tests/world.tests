@@ -1,21 +1,38 @@
-// A world for agents to share. Each option pays 1 with a chance of its own, and otherwise 0.
+// A world for agents to share. Each option's rewards have a mean of their own.
 
 import chairs { Agent, Settings }
 import random
 
-pub data World { chances: List<F64>, agents: List<Agent> = [], rng: random.Rng }
+// A reward is either 1 or 0, or else is spread evenly up to some distance either side of the mean.
+pub type Noise = one_or_zero | spread(F64)
 
-pub fn World.new(chances: [F64], seed: Int) -> World { World { chances, rng: random.new(seed) } }
+pub data World { means: List<F64>, noise: Noise, agents: List<Agent> = [], rng: random.Rng }
+
+pub fn World.new(means: [F64], seed: Int, noise: Noise = :one_or_zero) -> World {
+  World { means, noise, rng: random.new(seed) }
+}
+
+// The default settings, with as much exploring as README.md advises.
+pub fn World.advised(self) -> Settings {
+  Settings { options: @means.size, explore_rounds: 200 * @means.size }
+}
 
 pub fn World.join(edit self, count: Size, settings: Settings) {
   for _ in 0..count { @agents.push(Agent.new(settings)) }
+}
+
+fn World.draw_reward(edit self, option: Size) -> F64 {
+  match @noise {
+    :one_or_zero => if @rng.chance(@means[option]) { 1.0 } else { 0.0 }
+    :spread(distance) => @means[option] + distance * (2.0 * @rng.float() - 1.0)
+  }
 }
 
 // Plays some rounds, and returns the share of the agents' choices that collided.
 pub fn World.run(edit self, rounds: Size) -> F64 {
   var collisions = 0
   for _ in 0..rounds {
-    var users = List.filled(@chances.size, 0), choices = List<Size>()
+    var users = List.filled(@means.size, 0), choices = List<Size>()
     for edit agent in @agents { choices.push(agent.choose(@rng.next())) }
     for option in choices { users[option] += 1 }
 
@@ -24,7 +41,8 @@ pub fn World.run(edit self, rounds: Size) -> F64 {
         collisions += 1
         @agents[at].observe(:collision)
       } else {
-        @agents[at].observe(:reward(if @rng.chance(@chances[option]) { 1.0 } else { 0.0 }))
+        reward = @draw_reward(option)
+        @agents[at].observe(:reward(reward))
       }
     }
   }
@@ -34,3 +52,18 @@ pub fn World.run(edit self, rounds: Size) -> F64 {
 
 // The options that agents hold, in order. One that's held twice is listed twice.
 pub fn World.held(self) -> List<Size> { @agents.filter_map(agent => agent.held_option()).sorted() }
+
+// Whether each agent holds an option that no other does.
+pub fn World.is_shared_out(self) -> Bool { Set.of(@held()).size == @agents.size }
+
+// Whether they do, and no vacant option is truly better than one that's held.
+pub fn World.is_at_its_best(self) -> Bool {
+  held_means = @held().map(option => @means[option]).sorted()
+  @is_shared_out() and held_means == @means.sorted().last_items(@agents.size)
+}
+
+// Takes away an agent that holds the best of the held options.
+pub fn World.remove_best_placed(edit self) {
+  best = @held().max_by(option => @means[option]) else panic("someone holds an option")
+  @agents.retain(agent => agent.held_option() != best)
+}
