@@ -67,3 +67,14 @@ pub fn World.remove_best_placed(edit self) {
   best = @held().max_by(option => @means[option]) else panic("someone holds an option")
   @agents.retain(agent => agent.held_option() != best)
 }
+
+// Plays some rounds, and returns the share of them after which some agent had no option to itself.
+pub fn World.run_and_watch(edit self, rounds: Size) -> F64 {
+  var unsettled = 0
+  for _ in 0..rounds {
+    _ = @run(1)
+    if not @is_shared_out() { unsettled += 1 }
+  }
+
+  F64(unsettled) / F64(rounds)
+}

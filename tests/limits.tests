@@ -1,0 +1,106 @@
+// Which settings let a group stay on different options and move up, and which don't. README.md
+// gives these limits and figures, so change it if they change.
+
+import chairs { Settings }
+import ./world { World }
+
+const chances = [0.45, 0.8, 0.1, 0.95, 0.25, 0.62]
+const advised = Settings { options: 6, explore_rounds: 1200 }
+
+// Six agents on six options, long after exploring.
+fn full_house(settings: Settings, seed: Int) -> World {
+  var world = World.new(chances, seed)
+  world.join(6, settings)
+  _ = world.run(settings.explore_rounds + 3000)
+  world
+}
+
+// The share of rounds in which one of those agents has no option to itself, over ten runs.
+fn unsettled_share(settings: Settings) -> F64 {
+  var total = 0.0
+  for seed in 0..10 {
+    var world = full_house(settings, seed)
+    total += world.run_and_watch(5000)
+  }
+
+  total / 10.0
+}
+
+// In how many of ten runs the others have moved up, some rounds after the best option is vacated.
+fn runs_that_move_up(settings: Settings, rounds: Size) -> Size {
+  var runs = 0
+  for seed in 0..10 {
+    var world = full_house(settings, seed)
+    world.remove_best_placed()
+    _ = world.run(rounds)
+    if world.is_at_its_best() { runs += 1 }
+  }
+
+  runs
+}
+
+test "at the edges of the advised settings, agents stay on different options and move up" {
+  (check_interval, confirm_rounds) = each((50, 3), (50, 10), (100, 3), (400, 3), (400, 80))
+  settings = Settings {
+    ..advised,
+    check_interval,
+    confirm_rounds,
+    collision_limit: each(5, 50),
+    trusted_rewards: each(30, 1_000_000),
+  }
+
+  expect unsettled_share(settings) == 0.0
+  expect runs_that_move_up(settings, 50 * check_interval) == 10
+}
+
+test "at the tightest advised settings, a large group is unsettled in under 1 round in 100" {
+  var total = 0.0
+  for seed in 0..10 {
+    var world = World.new(List.filled_by(30, option => F64(option)), seed, :spread(1.0))
+    settings = Settings { ..world.advised(), check_interval: 50, collision_limit: 5 }
+    world.join(30, settings)
+    _ = world.run(settings.explore_rounds + 3000)
+    total += world.run_and_watch(5000)
+  }
+
+  expect total / 10.0 < 0.01
+}
+
+test "frequent checks keep unseating agents, and make half of all rounds collide" {
+  settings = Settings { ..advised, check_interval: 2 }
+  expect 0.07 < unsettled_share(settings) < 0.12
+
+  var world = full_house(settings, 0)
+  expect 0.45 < world.run(5000) < 0.55
+}
+
+test "with a low collision limit, other agents' checks unseat an agent" {
+  expect 0.33 < unsettled_share(Settings { ..advised, collision_limit: 1 }) < 0.43
+  expect 0.005 < unsettled_share(Settings { ..advised, collision_limit: 2 }) < 0.02
+}
+
+test "with one confirming round, agents take options whose holders are away on a check" {
+  expect 0.003 < unsettled_share(Settings { ..advised, confirm_rounds: 1 }) < 0.015
+}
+
+test "when confirming outlasts the wait between checks, agents keep each other from moving up" {
+  expect runs_that_move_up(Settings { ..advised, confirm_rounds: 300 }, 5000) <= 2
+}
+
+// In how many of twenty runs a lone agent that hardly explores ends up on the better option.
+fn runs_that_find_the_best(trusted_rewards: Size) -> Size {
+  var runs = 0
+  for seed in 0..20 {
+    var world = World.new([0.3, 0.6], seed)
+    world.join(1, Settings { options: 2, explore_rounds: 2, trusted_rewards })
+    _ = world.run(20_000)
+    if world.is_at_its_best() { runs += 1 }
+  }
+
+  runs
+}
+
+test "an agent that trusts too few rewards can overlook a better vacancy for good" {
+  expect runs_that_find_the_best(trusted_rewards: 30) == 20
+  expect runs_that_find_the_best(trusted_rewards: 1) <= 16
+}
