@@ -1,0 +1,199 @@
+// A slow, plain agent, written from README.md and NOTES.md. It keeps a log of its rounds, and works
+// out the rest from that. It shares no code with the package, so that one slip can't change both.
+
+import chairs { Agent, Phase, Settings }
+import random
+
+data Round { option: Size, reward: F64? }
+
+data Model {
+  settings: Settings,
+  log: List<Round> = [],
+  held: Size? = none,
+  // Where in the log the current search, stay on the held option, or check began.
+  since: Size = 0,
+  search_order: List<Size> = [],
+  wait: Size? = none,
+  checking: Size? = none,
+}
+
+fn Model.paid(self, option: Size) -> List<F64> {
+  @log.filter(round => round.option == option).filter_map(round => round.reward)
+}
+
+fn Model.mean(self, option: Size) -> F64? {
+  paid = @paid(option)
+  if paid.is_empty() { none } else { paid.sum() / F64(paid.size) }
+}
+
+fn Model.looks_better(self, option: Size, other: Size) -> Bool {
+  @mean(option) is some(mean) and @mean(other) is some(other_mean) and mean > other_mean
+}
+
+fn Model.ranking(self) -> List<Size> {
+  var ranking = @options().filter(option => @mean(option) is none)
+  var rest = @options().filter(option => @mean(option) is not none)
+  while rest.find_where(option => not rest.any(other => @looks_better(other, option))) is some(at) {
+    ranking.push(rest.remove(at))
+  }
+
+  ranking
+}
+
+fn Model.options(self) -> List<Size> { List.filled_by(@settings.options, option => option) }
+
+// This is the published formula.
+fn Model.agents(self) -> Size {
+  explored = @log.first_items(@settings.explore_rounds)
+  free = explored.count(round => round.reward is not none)
+  if free == explored.size { return 1 }
+  if free == 0 or @settings.options == 1 { return @settings.options }
+  rivals = (F64(free) / F64(explored.size)).ln() / (1.0 - 1.0 / F64(@settings.options)).ln()
+  (rivals.round() + 1.0).to_int_clamped(1, @settings.options)
+}
+
+fn Model.phase(self) -> Phase {
+  if @log.size < @settings.explore_rounds { return :exploring }
+  if @held is none { return :seeking }
+  if @checking is none { :settled } else { :checking }
+}
+
+// How many of the latest rounds in a row have paid, or have collided, going no further back than
+// `since`.
+fn Model.latest_run(self, paid: Bool) -> Size {
+  rounds = @log[@since..].reversed()
+  rounds.find_where(round => (round.reward is not none) != paid) else rounds.size
+}
+
+fn pick(options: [Size], random: u64) -> Size { options[Int(random % u64(options.size))] }
+
+fn Model.choose(edit self, random: u64) -> Size {
+  if @phase() == :exploring { return pick(@options(), random) }
+  if @checking is some(option) { return option }
+  if @held is some(held) { return @stay_or_check(held, random) }
+  if @latest_run(paid: true) > 0 { return @log[@log.size - 1].option }
+
+  collisions = @log[@since..].count(round => round.reward is none)
+  pick(@search_order.first_items(@agents() + collisions / (4 * @agents())), random)
+}
+
+fn Model.stay_or_check(edit self, held: Size, random: u64) -> Size {
+  if @wait is some(wait) and @log.size - @since >= wait and @latest_run(paid: false) == 0 {
+    @start_afresh()
+    candidates = @options().filter(option => {
+      is_unproven = @paid(option).size < @settings.trusted_rewards
+      option != held and (is_unproven or @looks_better(option, held))
+    })
+
+    if not candidates.is_empty() {
+      option = pick(candidates, random)
+      @checking = option
+      return option
+    }
+  }
+
+  if @wait is none {
+    interval = @settings.check_interval
+    waits: List<Size> = List.filled_by(interval, shorter_by => interval - shorter_by)
+    @wait = pick(waits.filter(wait => 2 * wait >= interval), random)
+  }
+
+  held
+}
+
+fn Model.start_afresh(edit self) {
+  @since = @log.size
+  @wait = none
+  @checking = none
+}
+
+fn Model.start_search(edit self) {
+  @start_afresh()
+  @held = none
+  @search_order = @ranking()
+}
+
+fn Model.settle(edit self, option: Size) {
+  @start_afresh()
+  @held = option
+}
+
+fn Model.observe(edit self, round: Round) {
+  phase = @phase()
+  @log.push(round)
+  is_confirmed = @latest_run(paid: true) == @settings.confirm_rounds
+  match phase {
+    :exploring => if @log.size == @settings.explore_rounds { @start_search() }
+    :seeking => if is_confirmed { @settle(round.option) }
+    :settled => if @latest_run(paid: false) == @settings.collision_limit { @start_search() }
+    :checking => {
+      held = @held else panic("only a settled agent checks")
+      if round.reward is none or not @looks_better(round.option, held) {
+        @start_afresh()
+      } else if is_confirmed {
+        @settle(round.option)
+      }
+    }
+  }
+}
+
+// The two work out a mean in different ways, and rounding could break a tie in just one of them.
+// So each option either always pays the same whole number, or is noisy and never ties.
+fn expect_the_same_life(settings: Settings, seed: Int) {
+  var rng = random.new(seed), agent = Agent.new(settings), model = Model { settings }
+  levels = List.filled_by(settings.options, _ => F64(rng.below(3) - 1))
+  spreads = List.filled_by(settings.options, _ => F64(rng.below(2) * 4))
+
+  var collision_chance = 0.0
+  for at in 0..300 {
+    // Quiet spells let it settle and move, and busy ones unseat it and widen its search.
+    if at % 25 == 0 { collision_chance = [0.0, 0.1, 0.5, 0.95][rng.below(4)] }
+
+    number = rng.next()
+    option = agent.choose(number)
+    expect option == model.choose(number)
+    expect agent.phase() == model.phase()
+
+    if rng.chance(collision_chance) {
+      agent.observe(:collision)
+      model.observe(Round { option, reward: none })
+    } else {
+      reward = levels[option] + spreads[option] * (rng.float() - 0.5)
+      agent.observe(:reward(reward))
+      model.observe(Round { option, reward })
+    }
+
+    expect agent.phase() == model.phase() and agent.held_option() == model.held
+    expect agent.estimated_agents() == model.agents()
+    expect agent.ranking() == model.ranking()
+  }
+}
+
+type Few = Int where 1 <= it <= 6
+
+test "an agent makes every choice that a plain model does" (
+  options: Few,
+  confirm_rounds: Few,
+  collision_limit: Few,
+  trusted_rewards: Few,
+  exploring: Few,
+  interval: Few,
+  seed: u32,
+) {
+  settings = Settings {
+    options,
+    explore_rounds: exploring * exploring,
+    confirm_rounds,
+    collision_limit,
+    check_interval: interval + 1,
+    trusted_rewards,
+  }
+
+  expect_the_same_life(settings, seed)
+}
+
+test "the defaults are those in README.md" {
+  settings = Settings { options: 1, explore_rounds: 1 }
+  expect settings.confirm_rounds == 3 and settings.collision_limit == 8
+  expect settings.check_interval == 100 and settings.trusted_rewards == 30
+}
