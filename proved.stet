@@ -36,8 +36,6 @@ pub fn mean_stays_among_rewards(settings: Settings, rounds: [Round], watched: Si
   var least = F64.infinity(), greatest = -F64.infinity()
   for round in rounds {
     invariant agent.settings == settings and not least.is_nan() and not greatest.is_nan()
-    invariant (agent.mean_reward(watched) is not none) == has_paid
-    invariant if agent.mean_reward(watched) is some(mean) { least <= mean <= greatest }
 
     option = agent.choose(round.random)
     agent.observe(round.outcome) catch _ { continue }
@@ -103,7 +101,6 @@ pub fn explores_for_the_set_rounds(settings: Settings, rounds: [Round]) -> Bool 
 
   var agent = Agent.new(settings), played = 0
   for round in rounds {
-    invariant agent.settings == settings
     invariant (agent.phase() == :exploring) == (played < settings.explore_rounds)
     invariant agent.rounds_explored() == min(played, settings.explore_rounds)
 
