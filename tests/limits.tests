@@ -66,6 +66,14 @@ test "at the tightest advised settings, a large group is unsettled in under 1 ro
   expect total / 10.0 < 0.01
 }
 
+test "a large group settles even if confirming takes many rounds" {
+  var world = World.new(List.filled_by(30, option => F64(option)), each(0..5), :spread(1.0))
+  settings = Settings { ..world.advised(), confirm_rounds: 20 }
+  world.join(30, settings)
+  _ = world.run(settings.explore_rounds + 2000)
+  expect world.held().size == 30 and world.is_shared_out()
+}
+
 test "frequent checks keep unseating agents, and make half of all rounds collide" {
   settings = Settings { ..advised, check_interval: 2 }
   expect 0.07 < unsettled_share(settings) < 0.12
