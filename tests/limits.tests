@@ -53,6 +53,50 @@ test "at the edges of the advised settings, agents stay on different options and
   expect runs_that_move_up(settings, 50 * check_interval) == 10
 }
 
+type UpTo20 = Int where 0 <= it <= 20
+type UpTo80 = Int where 0 <= it <= 80
+
+// Each of these is how far a setting is above the least that README.md advises.
+data Margins {
+  confirm_rounds: UpTo80,
+  collision_limit: UpTo20,
+  check_interval: UpTo80,
+  trusted_rewards: UpTo80,
+}
+
+fn Margins.settings(self, world: World) -> Settings {
+  confirm_rounds = 3 + @confirm_rounds
+  Settings {
+    ..world.advised(),
+    confirm_rounds,
+    collision_limit: 5 + @collision_limit,
+    check_interval: max(50, 5 * confirm_rounds) + @check_interval,
+    trusted_rewards: 30 + @trusted_rewards,
+  }
+}
+
+// The seed is drawn too, so the limits on rounds are far beyond what an unlucky run needs.
+test "with any advised settings, agents that arrive in two waves settle and move up" (
+  margins: Margins,
+  early: UpTo20,
+  late: UpTo20,
+  spare_options: UpTo20,
+  seed: u32,
+) {
+  options = 2 + early + late + spare_options
+  var world = World.new(List.filled_by(options, option => F64(option)), seed, :spread(1.0))
+  settings = margins.settings(world)
+
+  for arrivals in [2 + early, late] {
+    world.join(arrivals, settings)
+    _ = world.run(settings.explore_rounds)
+    expect world.reaches(now => now.is_shared_out(), 5000)
+  }
+
+  world.remove_best_placed()
+  expect world.reaches(now => now.is_at_its_best(), 40 * options * settings.check_interval)
+}
+
 test "at the tightest advised settings, a large group is unsettled in under 1 round in 100" {
   var total = 0.0
   for seed in 0..10 {

@@ -78,3 +78,13 @@ pub fn World.run_and_watch(edit self, rounds: Size) -> F64 {
 
   F64(unsettled) / F64(rounds)
 }
+
+// Plays until something is true of the world, and returns false if that takes too many rounds.
+pub fn World.reaches(edit self, goal: fn(World) -> Bool, rounds: Size) -> Bool {
+  for _ in 0..rounds {
+    if goal(self) { return true }
+    _ = @run(1)
+  }
+
+  goal(self)
+}
