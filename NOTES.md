@@ -20,6 +20,7 @@
 
 ## Other rules
 - A search starts among as many of the best options as the estimated number of agents. It takes in the next best after every four collisions for each estimated agent, so an estimate that's too low only costs time.
+- A seeker leaves an option at its first collision there, unless that option has paid it three rounds in a row. It then has a *foothold*, and stays until it settles or collides three times in a row. Any collision starts the confirmation over. This only arises if `confirm_rounds` is above 3.
 - A check goes to one option, picked at random from those that look better than the held one or have paid fewer than `trusted_rewards` times. If there's none, the agent stays where it is, and starts a new wait.
 - A collision during a check ends the check, and doesn't count towards `collision_limit`. A check that falls due during a run of collisions waits for the next reward.
 - A check goes on only while the option's mean, with the check's own rewards, is strictly higher than the held one's. After `confirm_rounds` such rounds, the agent moves.

@@ -99,7 +99,7 @@ The proofs rely on what the standard library says of its lists and sorting.
 
 ## What's only tested
 - The means' accuracy over many rewards or for huge ones, and how close the estimated number of agents is.
-- Which option a seeker tries, how its search widens, which of the deserving options is checked, and how the waits vary. tests/model.tests compares every choice with that of a plain model.
-- Everything about groups: that agents settle on different options and on the best ones, and move up when one leaves. The tests simulate groups from fixed seeds, on 1 to 200 options, with tied, negative and extreme rewards, latecomers, departures, wrong estimates and too many agents. tests/limits.tests tries settings at the edges of the ranges above, and beyond them.
+- Which option a seeker tries, when it leaves one after a collision, how its search widens, which of the deserving options is checked, and how the waits vary. tests/model.tests compares every choice with that of a plain model.
+- Everything about groups: that agents settle on different options and on the best ones, and move up when one leaves. The tests simulate groups from fixed seeds, on 1 to 200 options, with tied, negative and extreme rewards, latecomers, departures, wrong estimates and too many agents. tests/limits.tests tries settings at the edges of the ranges above and beyond them, and draws settings from within them for groups of up to 42.
 
 Checked at run time: that each setting is at least its minimum, that an option which you ask about exists, and that no count passes 2^56.

@@ -106,6 +106,39 @@ test "a collision starts the confirmation over" {
   expect agent.phase() == :seeking
 }
 
+// The same seeker with a long confirmation, after option 0 has paid it some rounds in a row. Given
+// the number 0, it would next pick option 2.
+fn slow_seeker(free_rounds: Size) -> Agent {
+  var agent = seeker(Settings { ..settings_for_four, confirm_rounds: 5 })
+  for _ in 0..free_rounds { _ = agent.play(1, :reward(3.0)) }
+  agent
+}
+
+test "a seeker leaves at the first collision, or at the third in a row once it has a foothold" {
+  (free_rounds, collisions) = each((1, 1), (2, 1), (3, 3), (4, 3))
+  var agent = slow_seeker(free_rounds)
+  for _ in 0..collisions { expect agent.play(0, :collision) == 0 }
+
+  // The foothold doesn't carry over to the next option.
+  for outcome in [Outcome.reward(4.0), :collision] { expect agent.play(0, outcome) == 2 }
+  expect agent.choose(1) == 0
+}
+
+test "a foothold outlasts scattered collisions, though each starts the confirmation over" {
+  var agent = slow_seeker(4)
+  for _ in 0..10 {
+    for outcome in [Outcome.collision, :collision, :reward(3.0)] {
+      expect agent.play(0, outcome) == 0
+    }
+  }
+
+  for _ in 1..5 {
+    expect agent.held_option() is none and agent.play(0, :reward(3.0)) == 0
+  }
+
+  expect agent.held_option() == 0
+}
+
 // The same agent, once it has settled on option 0, which is its second best.
 fn settler(settings: Settings = settings_for_four) -> Agent {
   var agent = seeker(settings)

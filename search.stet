@@ -6,12 +6,23 @@ import ./trial { Trial }
 // With a right estimate, a search seldom collides this many times for each agent.
 const collisions_per_agent = 4
 
+// An option that has paid this many rounds in a row probably has no holder, so the seeker has a
+// foothold there. If it left at the first collision, each seeker in a crowd would dislodge others,
+// and none would last through a long confirmation.
+const foothold_rounds = 3
+
+// A foothold is lost at this many collisions in a row. That's below the advised `collision_limit`,
+// so a holder that comes back from a check outlasts the seeker.
+const foothold_collision_limit = 3
+
 pub type Search {
   // Every option, with the most promising first, as they stood when the search began.
   pub readonly ranking: List<Size>,
   agents: Positive,
   collisions: Size = 0,
   pub readonly trial: Trial? = none,
+  // How many more collisions in a row the seeker will stay through, if it has a foothold.
+  collisions_to_spare: Size? = none,
 }
   claim @agents <= @ranking.size
 
@@ -27,7 +38,7 @@ fn Search.width(self) -> Positive {
   min(@agents + @collisions / (collisions_per_agent * @agents), @ranking.size)
 }
 
-// Stays with an option that's been free so far, and otherwise picks one of the best at random.
+// Stays with the option that's on trial, and otherwise picks one of the best at random.
 // Agents that went through them in a fixed order could collide with each other forever.
 pub fn Search.choose(edit self, random: u64) -> Size {
   trial = @trial else Trial.new(@ranking[Int(random % u64(@width()))])
@@ -35,9 +46,16 @@ pub fn Search.choose(edit self, random: u64) -> Size {
   trial.option
 }
 
+// Confirming always starts over, even if the seeker stays where it is.
 pub fn Search.note_collision(edit self) {
-  @trial = none
   @collisions += 1
+  if @trial is some(trial) and @collisions_to_spare is some(spare) and spare > 0 {
+    @trial = Trial.new(trial.option)
+    @collisions_to_spare = spare - 1
+  } else {
+    @trial = none
+    @collisions_to_spare = none
+  }
 }
 
 // Returns true if the option on trial has now been free for long enough to settle on.
@@ -45,5 +63,10 @@ pub fn Search.note_reward(edit self, confirm_rounds: Positive) -> Bool {
   proved require @trial is not none
 
   edit trial = @trial else panic("a round's outcome comes after its choice")
-  trial.note_reward(confirm_rounds)
+  is_confirmed = trial.note_reward(confirm_rounds)
+  if @collisions_to_spare is not none or trial.free_rounds >= foothold_rounds {
+    @collisions_to_spare = foothold_collision_limit - 1
+  }
+
+  is_confirmed
 }

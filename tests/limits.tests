@@ -26,10 +26,10 @@ fn unsettled_share(settings: Settings) -> F64 {
   total / 10.0
 }
 
-// In how many of ten runs the others have moved up, some rounds after the best option is vacated.
-fn runs_that_move_up(settings: Settings, rounds: Size) -> Size {
+// In how many runs the others have moved up, some rounds after the best option is vacated.
+fn runs_that_move_up(settings: Settings, rounds: Size, out_of: Size) -> Size {
   var runs = 0
-  for seed in 0..10 {
+  for seed in 0..out_of {
     var world = full_house(settings, seed)
     world.remove_best_placed()
     _ = world.run(rounds)
@@ -50,7 +50,7 @@ test "at the edges of the advised settings, agents stay on different options and
   }
 
   expect unsettled_share(settings) == 0.0
-  expect runs_that_move_up(settings, 50 * check_interval) == 10
+  expect runs_that_move_up(settings, 50 * check_interval, out_of: 10) == 10
 }
 
 type UpTo20 = Int where 0 <= it <= 20
@@ -136,7 +136,7 @@ test "with one confirming round, agents take options whose holders are away on a
 }
 
 test "when confirming outlasts the wait between checks, agents keep each other from moving up" {
-  expect runs_that_move_up(Settings { ..advised, confirm_rounds: 300 }, 5000) <= 2
+  expect runs_that_move_up(Settings { ..advised, confirm_rounds: 300 }, 5000, out_of: 100) <= 20
 }
 
 // In how many of twenty runs a lone agent that hardly explores ends up on the better option.

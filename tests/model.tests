@@ -65,13 +65,24 @@ fn Model.latest_run(self, paid: Bool) -> Size {
   rounds.find_where(round => (round.reward is not none) != paid) else rounds.size
 }
 
+// Whether this search has had three rewards in a row, with no three collisions in a row since.
+fn Model.has_foothold(self) -> Bool {
+  for end in reverse @since + 3..=@log.size {
+    rewards = @log[end - 3..end].count(round => round.reward is not none)
+    if rewards == 3 { return true }
+    if rewards == 0 { return false }
+  }
+
+  false
+}
+
 fn pick(options: [Size], random: u64) -> Size { options[Int(random % u64(options.size))] }
 
 fn Model.choose(edit self, random: u64) -> Size {
   if @phase() == :exploring { return pick(@options(), random) }
   if @checking is some(option) { return option }
   if @held is some(held) { return @stay_or_check(held, random) }
-  if @latest_run(paid: true) > 0 { return @log[@log.size - 1].option }
+  if @latest_run(paid: true) > 0 or @has_foothold() { return @log[@log.size - 1].option }
 
   collisions = @log[@since..].count(round => round.reward is none)
   pick(@search_order.first_items(@agents() + collisions / (4 * @agents())), random)
