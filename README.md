@@ -78,7 +78,7 @@ These hold for one agent, for all settings, random numbers and outcomes. The cla
 **What it reports**
 - A collision changes no option's reward count or mean. A reward adds one to the count of the option that was chosen, and leaves the others' counts and means alone.
 - A mean is none exactly when its count is 0. Otherwise it's finite, and between the least and the greatest reward that the option has paid.
-- The step that adds one reward to a mean is right apart from rounding, if neither is over 1e50 in size. How rounding adds up over many rewards is only tested.
+- Each reward changes its option's reported mean by the right amount apart from rounding, if neither is over 1e50 in size. How rounding adds up over many rewards is only tested.
 - The ranking has each option exactly once, in the order given above.
 - The estimated number of agents is a whole number from one to the number of options. It's one if no round of exploring collided, and the number of options if they all did. It doesn't change after exploring.
 

@@ -121,6 +121,13 @@ pub fn Agent.observe(edit self, outcome: Outcome) fails Refusal {
     }
   }
 
+  // The reported mean takes in the reward that was given, with its proper weight.
+  claim if succeeds and outcome is :reward(reward) and old @chosen is some(option) {
+    before = (old self).mean_reward(option) else reward
+    @mean_reward(option) is some(after)
+      and rewards.is_next_mean(before, reward, @reward_count(option), after)
+  }
+
   // The estimate goes by all the rounds spent exploring, and by no others.
   claim if succeeds and (old self).phase() == :exploring {
     @census.rounds == old @census.rounds + 1

@@ -16,12 +16,7 @@ pub fn Tally.add(edit self, reward: F64) {
   // The first reward is the mean, and each later one only draws the mean towards itself.
   spec before = old @mean else reward
   claim @mean is some(after) and (before <= after <= reward or reward <= after <= before)
-
-  // It goes the right share of the way, apart from rounding.
-  claim if before.abs() <= 1e50 and reward.abs() <= 1e50 and @mean is some(after) {
-    error = after - (before + (reward - before) / F64(@count))
-    error.abs() <= 1e-14 * (before.abs() + reward.abs()) + 1e-50
-  }
+  claim @mean is some(after) and is_next_mean(before, reward, @count, after)
 
   @count += 1
   mean = @mean else reward
@@ -34,6 +29,15 @@ pub fn Tally.add(edit self, reward: F64) {
   low = if mean < reward { mean } else { reward }
   high = if mean > reward { mean } else { reward }
   @mean = moved.clamp(low, high)
+}
+
+// Whether a mean went the right share of the way to a reward, apart from rounding. The count
+// includes that reward. This says nothing about huge numbers, whose rounding is too hard to prove.
+pub spec fn is_next_mean(before: F64, reward: F64, count: Size, after: F64) -> Bool {
+  if before.abs() <= 1e50 and reward.abs() <= 1e50 {
+    error = after - (before + (reward - before) / F64(count))
+    error.abs() <= 1e-14 * (before.abs() + reward.abs()) + 1e-50
+  }
 }
 
 // Whether both options have paid, and this one has the higher mean.
