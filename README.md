@@ -67,10 +67,11 @@ Agents end up on different options, and move up to better vacancies, with the de
 | `trusted_rewards` at 30 or more | A few unlucky rewards can hide a better option for good. |
 
 Even in those ranges, it's a matter of chance:
-- A large group near the first two limits is unsettled now and then. For 30 agents on 30 options, that's under 1 round in 100.
+- A large group near the first two limits is unsettled now and then. For 30 agents on 30 options, that's under 1 round in 100. It grows with the group, and at 1,000 agents it happens even with the defaults.
 - Moving up takes longer with more options, or a longer `check_interval`. With the defaults, allow 2,000 rounds for six options, and 15,000 or more for 40.
 - Options that are too close to tell apart are shared out, but a slightly better one may stay vacant.
-- A latecomer can unseat a holder for a while. That's common with two options, and rare with four or more.
+- A latecomer can unseat a holder for a while. That's common with two options, and rare with four or more. Several that explore at once often do it, however many options there are.
+- A group that has grown a lot is slow to settle again, since the first agents don't count the later ones. On 100 options, 50 agents who are joined by 50 more take about 10,000 rounds after exploring, where 100 who start together take about 150.
 
 ## What's proved
 These hold for one agent, for all settings, random numbers and outcomes. The claims about its whole life are in proved.stet.
