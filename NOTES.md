@@ -3,7 +3,7 @@
 ## Open questions about the spec
 - **What should happen when there are more agents than options?** The spec caps the estimate at the number of options, and gives an agent no way to sit out a round. So the extra agents keep looking, and keep colliding with the others. On six options, a seventh agent makes 30 choices in 100 collide, and with twelve agents hardly any settles. The alternative is to let `choose` return no option.
 - **Should the estimated number of agents follow arrivals and departures?** The spec makes it once, from exploring, so it's fixed after that. Agents still settle if it's too low, but slowly in a large group that has grown, as README.md says. The alternatives are to count again, or to widen a search faster.
-- **Should a holder put up with more collisions while latecomers explore?** It can't tell them from a rival who stays, so it gives up at `collision_limit`, as the spec says. When three agents on six options are joined by three more, one is unseated for a while in 9 runs of 10. A higher default would prevent that, but would leave two agents on one option for longer.
+- **Should a holder put up with more collisions while latecomers explore?** It can't tell them from a rival who stays, so it gives up at `collision_limit`, as the spec says. When three agents on six options are joined by three more, one is unseated for a while in 9 runs of 10. A higher default would make that rarer, but would leave two agents on one option for longer.
 - **Should settings that keep a group from resting be refused?** The spec names no limits, and what's safe depends on the size of the group: a lone agent does well with `collision_limit` 1. So they're accepted, and rule 7 says where it stops.
 - **Should an agent ever look again at an option that it has judged worse?** It doesn't once that has paid `trusted_rewards` times, so one that was unlucky, or has improved, can stay vacant. Looking again would cost more collisions.
 - **Should old rewards be forgotten?** A mean covers the agent's whole life. One that had held the best of six options for 100,000 rounds stayed for 25,000 more after it began to pay 0. A mean of recent rewards would react sooner, but would be noisier.
