@@ -72,7 +72,7 @@ spec fn State.fits(self, settings: Settings, chosen: Size?) -> Bool {
 }
 
 pub fn Agent.new(settings: Settings) -> Agent {
-  tallies = List.filled(settings.options, Tally.new())
+  tallies = List.filled(settings.options, Tally.new(settings.window))
   Agent { settings, chosen: none, tallies, census: Census.new(), state: :exploring }
 }
 
@@ -121,11 +121,13 @@ pub fn Agent.observe(edit self, outcome: Outcome) fails Refusal {
     }
   }
 
-  // The reported mean takes in the reward that was given, with its proper weight.
+  // With no window, the reported mean takes in the reward that was given, with its proper weight.
   claim if succeeds and outcome is :reward(reward) and old @chosen is some(option) {
     before = (old self).mean_reward(option) else reward
-    @mean_reward(option) is some(after)
-      and rewards.is_next_mean(before, reward, @reward_count(option), after)
+    if @settings.window is none {
+      @mean_reward(option) is some(after)
+        and rewards.is_next_mean(before, reward, @remembered_count(option), after)
+    }
   }
 
   // The estimate goes by all the rounds spent exploring, and by no others.
@@ -229,14 +231,21 @@ pub fn Agent.estimated_agents(self) -> Size {
   @census.agents(@settings.options)
 }
 
-// How many rewards an option has paid this agent.
+// How many rewards an option has paid this agent, in its whole life.
 pub fn Agent.reward_count(self, option: Size) -> Size {
   require option < @settings.options
 
   @tallies[option].count
 }
 
-// The mean of those rewards, or none if there haven't been any.
+// How many of those rewards the agent remembers. They're the latest ones.
+pub fn Agent.remembered_count(self, option: Size) -> Size {
+  require option < @settings.options
+
+  @tallies[option].remembered
+}
+
+// The mean of the remembered rewards, or none if the option has never paid.
 pub fn Agent.mean_reward(self, option: Size) -> F64? {
   require option < @settings.options
 

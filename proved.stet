@@ -149,13 +149,19 @@ fn looks_better(agent: Agent, option: Size, other: Size) -> Bool {
     and mean > other_mean
 }
 
+// Whether an option remembers fewer rewards than the trusted number, and they don't fill a window.
+fn remembers_too_few(agent: Agent, option: Size) -> Bool {
+  option < agent.settings.options
+    and agent.remembered_count(option) < agent.settings.trusted_rewards
+    and agent.settings.window != agent.remembered_count(option)
+}
+
 // Whether a settled agent has a reason to check an option, going by its reports.
 fn deserves_a_check(agent: Agent, option: Size) -> Bool {
   option < agent.settings.options
     and agent.held_option() is some(held)
     and option != held
-    and (agent.reward_count(option) < agent.settings.trusted_rewards
-      or looks_better(agent, option, held))
+    and (remembers_too_few(agent, option) or looks_better(agent, option, held))
 }
 
 // While some option deserves a check, an agent that has spent the whole interval on its own goes

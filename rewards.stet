@@ -1,34 +1,57 @@
 // What one agent has learned about the options, from the rewards that it got. Collisions never
 // reach this module.
 
+import ./settings { Positive }
+import ./window { Window }
+
 // The rewards that one option has paid.
-pub type Tally { pub readonly count: Size = 0, pub readonly mean: F64? = none }
+pub type Tally {
+  // This covers the agent's whole life.
+  pub readonly count: Size = 0,
+  // How many of the latest rewards the mean covers.
+  pub readonly remembered: Size = 0,
+  pub readonly mean: F64? = none,
+  window: Window?,
+}
   claim (@mean is none) == (@count == 0)
   claim if @mean is some(mean) { mean.is_finite() }
 
-pub fn Tally.new() -> Tally { Tally {} }
+pub fn Tally.new(window: Positive?) -> Tally {
+  Tally { window: window.map(capacity => Window.new(capacity)) }
+}
 
 pub fn Tally.add(edit self, reward: F64) {
   proved require reward.is_finite()
 
   claim @count == old @count + 1
 
-  // The first reward is the mean, and each later one only draws the mean towards itself.
-  spec before = old @mean else reward
-  claim @mean is some(after) and (before <= after <= reward or reward <= after <= before)
-  claim @mean is some(after) and is_next_mean(before, reward, @count, after)
-
   @count += 1
-  mean = @mean else reward
+  if edit @window is some(window) {
+    window.add(reward)
+    @remembered = window.count()
+    @mean = window.mean()
+  } else {
+    @remembered += 1
+    @mean = next_mean(@mean else reward, reward, @remembered)
+  }
+}
+
+// Takes a reward into a running mean. The count includes that reward.
+fn next_mean(mean: F64, reward: F64, count: Positive) -> F64 {
+  proved require mean.is_finite() and reward.is_finite()
+
+  // A reward only draws the mean towards itself.
+  claim mean <= result <= reward or reward <= result <= mean
+  claim is_next_mean(mean, reward, count, result)
 
   // Each is divided first, since the difference of two finite numbers can overflow.
-  moved = mean + (reward / F64(@count) - mean / F64(@count))
+  moved = mean + (reward / F64(count) - mean / F64(count))
 
   // Rounding isn't known to overshoot, but only the clamp proves that for every finite number.
   // These comparisons are cheaper than `min` and `max`, which look out for NaNs.
   low = if mean < reward { mean } else { reward }
   high = if mean > reward { mean } else { reward }
-  @mean = moved.clamp(low, high)
+  moved.clamp(low, high)
 }
 
 // Whether a mean went the right share of the way to a reward, apart from rounding. The count

@@ -44,7 +44,7 @@ pub fn Seat.choose(edit self, random: u64, tallies: [Tally], settings: Settings)
   @option
 }
 
-// The other options that look better than the held one, or have paid too seldom to judge.
+// The other options that look better than the held one, or remember too few rewards to judge.
 fn Seat.worth_checking(self, tallies: [Tally], settings: Settings) -> List<Size> {
   proved require @option < tallies.size
 
@@ -52,12 +52,12 @@ fn Seat.worth_checking(self, tallies: [Tally], settings: Settings) -> List<Size>
   claim every option, tally in tallies {
     result.has(option)
       == (option != @option
-        and (tally.count < settings.trusted_rewards or tally.beats(tallies[@option])))
+        and (tally.remembered < settings.enough_rewards() or tally.beats(tallies[@option])))
   }
 
   var options = List<Size>()
   for option, tally in tallies {
-    might_be_better = tally.count < settings.trusted_rewards or tally.beats(tallies[@option])
+    might_be_better = tally.remembered < settings.enough_rewards() or tally.beats(tallies[@option])
     if option != @option and might_be_better { options.push(option) }
   }
 

@@ -17,6 +17,14 @@ pub data Settings {
   // A settled agent checks for a better vacancy after at most this many rounds on its own option,
   // and at least half as many.
   check_interval: Interval = 100,
-  // An option that has paid fewer rewards than this is worth checking, however poor they were.
+  // An option that remembers fewer rewards than this is worth checking, however poor they were,
+  // unless they fill the window.
   trusted_rewards: Positive = 30,
+  // If this is set, each option remembers at most this many of its latest rewards.
+  window: Positive? = none,
+}
+
+// How many remembered rewards it takes to judge an option.
+internal fn Settings.enough_rewards(self) -> Positive {
+  if @window is some(window) { min(window, @trusted_rewards) } else { @trusted_rewards }
 }

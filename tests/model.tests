@@ -21,9 +21,14 @@ fn Model.paid(self, option: Size) -> List<F64> {
   @log.filter(round => round.option == option).filter_map(round => round.reward)
 }
 
-fn Model.mean(self, option: Size) -> F64? {
+fn Model.remembered(self, option: Size) -> List<F64> {
   paid = @paid(option)
-  if paid.is_empty() { none } else { paid.sum() / F64(paid.size) }
+  paid.last_items(@settings.window else paid.size)
+}
+
+fn Model.mean(self, option: Size) -> F64? {
+  remembered = @remembered(option)
+  if remembered.is_empty() { none } else { remembered.sum() / F64(remembered.size) }
 }
 
 fn Model.looks_better(self, option: Size, other: Size) -> Bool {
@@ -92,7 +97,8 @@ fn Model.stay_or_check(edit self, held: Size, random: u64) -> Size {
   if @wait is some(wait) and @log.size - @since >= wait and @latest_run(paid: false) == 0 {
     @start_afresh()
     candidates = @options().filter(option => {
-      is_unproven = @paid(option).size < @settings.trusted_rewards
+      remembered = @remembered(option).size
+      is_unproven = remembered < @settings.trusted_rewards and @settings.window != remembered
       option != held and (is_unproven or @looks_better(option, held))
     })
 
@@ -148,6 +154,16 @@ fn Model.observe(edit self, round: Round) {
   }
 }
 
+fn expect_the_same_reports(agent: Agent, model: Model, option: Size) {
+  expect agent.reward_count(option) == model.paid(option).size
+  expect agent.remembered_count(option) == model.remembered(option).size
+  match model.mean(option) {
+    some(expected) =>
+      expect agent.mean_reward(option) is some(mean) and mean.is_near(expected, 1e-12)
+    none => expect agent.mean_reward(option) is none
+  }
+}
+
 // The two work out a mean in different ways, and rounding could break a tie in just one of them.
 // So each option either always pays the same whole number, or is noisy and never ties.
 fn expect_the_same_life(settings: Settings, seed: Int) {
@@ -177,6 +193,7 @@ fn expect_the_same_life(settings: Settings, seed: Int) {
     expect agent.phase() == model.phase() and agent.held_option() == model.held
     expect agent.estimated_agents() == model.agents()
     expect agent.ranking() == model.ranking()
+    for other in model.options() { expect_the_same_reports(agent, model, other) }
   }
 }
 
@@ -189,6 +206,7 @@ test "an agent makes every choice that a plain model does" (
   trusted_rewards: Few,
   exploring: Few,
   interval: Few,
+  window: Few?,
   seed: u32,
 ) {
   settings = Settings {
@@ -198,6 +216,7 @@ test "an agent makes every choice that a plain model does" (
     collision_limit,
     check_interval: interval + 1,
     trusted_rewards,
+    window,
   }
 
   expect_the_same_life(settings, seed)
@@ -207,4 +226,5 @@ test "the defaults are those in README.md" {
   settings = Settings { options: 1, explore_rounds: 1 }
   expect settings.confirm_rounds == 3 and settings.collision_limit == 8
   expect settings.check_interval == 100 and settings.trusted_rewards == 30
+  expect settings.window is none
 }

@@ -1,0 +1,81 @@
+// What one agent remembers, and what it does about it.
+
+import chairs { Agent, Outcome, Settings }
+
+const one_option = Settings { options: 1, explore_rounds: 100 }
+const two_options = Settings { options: 2, explore_rounds: 100 }
+
+// Plays one round, and returns the option that was chosen.
+fn play(edit agent: Agent, random: u64, outcome: Outcome) -> Size {
+  option = agent.choose(random)
+  agent.observe(outcome)
+  option
+}
+
+// Has an option pay an agent that's exploring.
+fn pay(edit agent: Agent, option: Size, rewards: [F64]) {
+  for reward in rewards {
+    expect play(edit agent, u64(option), :reward(reward)) == option
+  }
+}
+
+// An option's mean, how many rewards it remembers, and how many it has paid.
+fn report(agent: Agent, option: Size) -> (F64?, Size, Size) {
+  (agent.mean_reward(option), agent.remembered_count(option), agent.reward_count(option))
+}
+
+test "a window keeps the latest rewards, and a collision pushes none out" {
+  var agent = Agent.new(Settings { ..one_option, window: 3 })
+  expect report(agent, 0) == (none, 0, 0)
+  pay(edit agent, 0, [1.0, 2.0, 3.0, 10.0])
+  expect report(agent, 0) == (5.0, 3, 4)
+  _ = play(edit agent, 0, :collision)
+  expect report(agent, 0) == (5.0, 3, 4)
+}
+
+test "a huge reward leaves no trace, and the largest ones don't overflow" {
+  most = F64.max_value()
+  (rewards, mean) = each(([1e300, 1.0, 3.0], 2.0), ([1.0, most, most], most))
+  var agent = Agent.new(Settings { ..one_option, window: 2 })
+  pay(edit agent, 0, rewards)
+  expect agent.mean_reward(0) == mean
+}
+
+test "the ranking goes by the remembered rewards" {
+  (window, ranking) = each((some(2), [1, 0]), (none, [0, 1]))
+  var agent = Agent.new(Settings { ..two_options, window })
+  pay(edit agent, 0, [9.0, 9.0, 1.0, 1.0])
+  pay(edit agent, 1, [3.0])
+  expect agent.ranking() == ranking
+}
+
+test "windows that hold as many ones stay tied, whatever their order and whatever came before" {
+  var agent = Agent.new(Settings { ..two_options, window: 7 })
+  first = each(0, 1)
+  pay(edit agent, first, [1.0, 1.0, 1.0, 0.0, 0.0, 0.0, 0.0])
+  pay(edit agent, 1 - first, List.filled(each(0..8), 0.3) + [0.0, 1.0, 0.0, 0.0, 1.0, 0.0, 1.0])
+  expect agent.mean_reward(0) == agent.mean_reward(1) and agent.ranking() == [0, 1]
+}
+
+// An agent that has explored for four rounds, in which option 0 paid 5 and option 1 paid 1.
+fn after_a_poor_start(settings: Settings) -> Agent {
+  var agent = Agent.new(Settings { ..settings, explore_rounds: 4 })
+  for _ in 0..2 {
+    pay(edit agent, 0, [5.0])
+    pay(edit agent, 1, [1.0])
+  }
+
+  agent
+}
+
+test "a full window is enough to judge an option by, though it's below the trusted number" {
+  var agent = after_a_poor_start(Settings { ..two_options, window: 2 })
+  for _ in 0..3000 { expect play(edit agent, 0, :reward(5.0)) == 0 }
+  expect agent.held_option() == 0
+}
+
+test "the largest window takes no room until rewards fill it" {
+  var agent = Agent.new(Settings { options: 1000, explore_rounds: 100, window: 1 << 56 })
+  pay(edit agent, 999, [1.0, 2.0, 6.0])
+  expect report(agent, 999) == (3.0, 3, 3)
+}
