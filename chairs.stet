@@ -43,6 +43,8 @@ pub type Agent {
   pub readonly settings: Settings,
   // The option of the round that's under way, from `choose` until `observe`.
   pub readonly chosen: Size?,
+  // How many rounds have ended.
+  now: Size = 0,
   tallies: List<Tally>,
   census: Census,
   state: State,
@@ -99,7 +101,7 @@ pub fn Agent.choose(edit self, random: u64) -> Size {
   option = match edit @state {
     :exploring => Int(random % u64(@settings.options))
     :seeking(search) => search.choose(random)
-    :settled(seat) => seat.choose(random, @tallies, @settings)
+    :settled(seat) => seat.choose(random, @tallies, @now, @settings)
   }
 
   @chosen = option
@@ -123,7 +125,8 @@ pub fn Agent.observe(edit self, outcome: Outcome) fails Refusal {
 
   // With no window, the reported mean takes in the reward that was given, with its proper weight.
   claim if succeeds and outcome is :reward(reward) and old @chosen is some(option) {
-    before = (old self).mean_reward(option) else reward
+    kept = if (old self).is_stale(option) { none } else { (old self).mean_reward(option) }
+    before = kept else reward
     if @settings.window is none {
       @mean_reward(option) is some(after)
         and rewards.is_next_mean(before, reward, @remembered_count(option), after)
@@ -163,9 +166,10 @@ pub fn Agent.observe(edit self, outcome: Outcome) fails Refusal {
   option = @chosen else fail :nothing_chosen
   if outcome is :reward(reward) {
     if not reward.is_finite() { fail :reward_not_finite }
-    @tallies[option].add(reward)
+    @tallies[option].add(reward, @now, @settings.stale_age)
   }
 
+  @now += 1
   @chosen = none
   if outcome is :collision { @note_collision() } else { @note_reward(option) }
 }
@@ -243,6 +247,14 @@ pub fn Agent.remembered_count(self, option: Size) -> Size {
   require option < @settings.options
 
   @tallies[option].remembered
+}
+
+// Whether an option has paid, but not in the latest `stale_age` rounds. It keeps its mean until it
+// next pays, and then remembers only that reward.
+pub fn Agent.is_stale(self, option: Size) -> Bool {
+  require option < @settings.options
+
+  @tallies[option].is_stale(@now, @settings.stale_age)
 }
 
 // The mean of the remembered rewards, or none if the option has never paid.

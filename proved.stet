@@ -161,7 +161,9 @@ fn deserves_a_check(agent: Agent, option: Size) -> Bool {
   option < agent.settings.options
     and agent.held_option() is some(held)
     and option != held
-    and (remembers_too_few(agent, option) or looks_better(agent, option, held))
+    and (agent.is_stale(option)
+      or remembers_too_few(agent, option)
+      or looks_better(agent, option, held))
 }
 
 // While some option deserves a check, an agent that has spent the whole interval on its own goes

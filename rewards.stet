@@ -11,6 +11,8 @@ pub type Tally {
   // How many of the latest rewards the mean covers.
   pub readonly remembered: Size = 0,
   pub readonly mean: F64? = none,
+  // How many rounds had ended with the latest reward.
+  paid_at: Size = 0,
   window: Window?,
 }
   claim (@mean is none) == (@count == 0)
@@ -20,16 +22,28 @@ pub fn Tally.new(window: Positive?) -> Tally {
   Tally { window: window.map(capacity => Window.new(capacity)) }
 }
 
-pub fn Tally.add(edit self, reward: F64) {
+// `now` is how many rounds the agent has ended.
+pub fn Tally.is_stale(self, now: Size, stale_age: Positive?) -> Bool {
+  stale_age is some(age) and @count > 0 and now - @paid_at >= age
+}
+
+// Takes in the reward of the round that's under way, which `now` doesn't count yet.
+pub fn Tally.add(edit self, reward: F64, now: Size, stale_age: Positive?) {
   proved require reward.is_finite()
 
   claim @count == old @count + 1
 
+  starts_afresh = @is_stale(now, stale_age)
   @count += 1
+  @paid_at = now + 1
   if edit @window is some(window) {
+    if starts_afresh { window.clear() }
     window.add(reward)
     @remembered = window.count()
     @mean = window.mean()
+  } else if starts_afresh {
+    @remembered = 1
+    @mean = reward
   } else {
     @remembered += 1
     @mean = next_mean(@mean else reward, reward, @remembered)

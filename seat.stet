@@ -20,13 +20,19 @@ pub fn Seat.new(option: Size) -> Seat { Seat { option } }
 // The option that the agent is using, which during a check isn't the one that it holds.
 pub fn Seat.in_use(self) -> Size { @check?.option else @option }
 
-pub fn Seat.choose(edit self, random: u64, tallies: [Tally], settings: Settings) -> Size {
+pub fn Seat.choose(
+  edit self,
+  random: u64,
+  tallies: [Tally],
+  now: Size,
+  settings: Settings,
+) -> Size {
   proved require @option < tallies.size
 
   if @check is some(trial) { return trial.option }
   if @rounds_until_check == 0 and @collisions_in_a_row == 0 {
     @rounds_until_check = none
-    candidates = @worth_checking(tallies, settings)
+    candidates = @worth_checking(tallies, now, settings)
     if not candidates.is_empty() {
       option = candidates[Int(random % u64(candidates.size))]
       @check = Trial.new(option)
@@ -44,24 +50,29 @@ pub fn Seat.choose(edit self, random: u64, tallies: [Tally], settings: Settings)
   @option
 }
 
-// The other options that look better than the held one, or remember too few rewards to judge.
-fn Seat.worth_checking(self, tallies: [Tally], settings: Settings) -> List<Size> {
+// The other options that look better than the held one, or that the agent can't judge.
+fn Seat.worth_checking(self, tallies: [Tally], now: Size, settings: Settings) -> List<Size> {
   proved require @option < tallies.size
 
   claim every option in result { option < tallies.size }
   claim every option, tally in tallies {
     result.has(option)
       == (option != @option
-        and (tally.remembered < settings.enough_rewards() or tally.beats(tallies[@option])))
+        and (is_in_doubt(tally, now, settings) or tally.beats(tallies[@option])))
   }
 
   var options = List<Size>()
   for option, tally in tallies {
-    might_be_better = tally.remembered < settings.enough_rewards() or tally.beats(tallies[@option])
+    might_be_better = is_in_doubt(tally, now, settings) or tally.beats(tallies[@option])
     if option != @option and might_be_better { options.push(option) }
   }
 
   options
+}
+
+// Whether an option's remembered rewards are too old or too few to judge it by.
+fn is_in_doubt(tally: Tally, now: Size, settings: Settings) -> Bool {
+  tally.is_stale(now, settings.stale_age) or tally.remembered < settings.enough_rewards()
 }
 
 // Returns false if this is the collision at which the agent has to give up its option.

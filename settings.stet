@@ -22,6 +22,9 @@ pub data Settings {
   trusted_rewards: Positive = 30,
   // If this is set, each option remembers at most this many of its latest rewards.
   window: Positive? = none,
+  // If this is set, an option is stale once this many more rounds have ended since it last paid.
+  // It's then worth checking, and its next reward replaces all that it remembers.
+  stale_age: Positive? = none,
 }
 
 // How many remembered rewards it takes to judge an option.

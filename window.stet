@@ -53,6 +53,8 @@ pub fn Window.new(capacity: Positive) -> Window { Window { capacity } }
 
 pub fn Window.count(self) -> Size { @older.size + @newer.size }
 
+pub fn Window.clear(edit self) { self = Window.new(@capacity) }
+
 // Remembers a reward, and forgets the oldest if there's no room for both.
 pub fn Window.add(edit self, reward: F64) {
   if @count() == @capacity { @forget_oldest() }

@@ -74,8 +74,67 @@ test "a full window is enough to judge an option by, though it's below the trust
   expect agent.held_option() == 0
 }
 
+test "a stale option is checked, and taken if it has become the best" {
+  var agent = after_a_poor_start(Settings { ..two_options, window: 2, stale_age: 500 })
+  for round in 5..=507 {
+    expect play(edit agent, 0, :reward(5.0)) == 0
+    expect agent.is_stale(1) == (round >= 504)
+  }
+
+  for _ in 508..=510 {
+    expect agent.held_option() == 0 and play(edit agent, 0, :reward(9.0)) == 1
+  }
+
+  expect agent.held_option() == 1 and report(agent, 1) == (9.0, 2, 5)
+}
+
 test "the largest window takes no room until rewards fill it" {
   var agent = Agent.new(Settings { options: 1000, explore_rounds: 100, window: 1 << 56 })
   pay(edit agent, 999, [1.0, 2.0, 6.0])
   expect report(agent, 999) == (3.0, 3, 3)
+}
+
+// An agent whose only option is one round short of going stale.
+fn nearly_stale(window: Size?) -> Agent {
+  var agent = Agent.new(Settings { ..one_option, stale_age: 3, window })
+  pay(edit agent, 0, [4.0, 8.0])
+  for _ in 0..2 { _ = play(edit agent, 0, :collision) }
+  agent
+}
+
+test "a refused outcome ends no round, and a reward that comes just in time forgets nothing" {
+  var agent = nearly_stale(window: each(none, some(10)))
+  expect not agent.is_stale(0)
+  expect agent.observe(:collision) fails :nothing_chosen
+  _ = agent.choose(0)
+  expect agent.observe(:reward(F64.nan())) fails :reward_not_finite
+  expect not agent.is_stale(0)
+  agent.observe(:reward(0.0))
+  expect report(agent, 0) == (4.0, 3, 3)
+}
+
+test "a stale option keeps its rewards until it next pays, and then remembers only that one" {
+  var agent = nearly_stale(window: each(none, some(10)))
+  _ = play(edit agent, 0, :collision)
+  expect agent.is_stale(0) and report(agent, 0) == (6.0, 2, 2)
+  pay(edit agent, 0, [0.0])
+  expect not agent.is_stale(0) and report(agent, 0) == (0.0, 1, 3)
+}
+
+test "rounds on other options age an option, unless it has never paid" {
+  var agent = Agent.new(Settings { options: 3, explore_rounds: 100, stale_age: 1 })
+  pay(edit agent, 0, [1.0])
+  expect not agent.is_stale(0)
+  pay(edit agent, 1, [1.0])
+  expect agent.is_stale(0) and not agent.is_stale(1) and not agent.is_stale(2)
+}
+
+test "the held option goes stale too, and is still held" {
+  var agent = after_a_poor_start(Settings { ..two_options, stale_age: 2 })
+  for _ in 0..3 { _ = play(edit agent, 0, :reward(1e300)) }
+  for _ in 0..2 { _ = play(edit agent, 0, :collision) }
+  expect agent.held_option() == 0 and agent.is_stale(0)
+  _ = play(edit agent, 0, :reward(0.1))
+  expect report(agent, 0) == (0.1, 1, 6)
+  expect agent.phase() == :settled and agent.held_option() == 0 and agent.estimated_agents() == 1
 }

@@ -22,8 +22,28 @@ fn Model.paid(self, option: Size) -> List<F64> {
 }
 
 fn Model.remembered(self, option: Size) -> List<F64> {
-  paid = @paid(option)
-  paid.last_items(@settings.window else paid.size)
+  var remembered = List<F64>()
+  for at, round in @log {
+    if round.option == option and round.reward is some(reward) {
+      if @was_stale(option, after_rounds: at) { remembered.clear() }
+      remembered.push(reward)
+    }
+  }
+
+  remembered.last_items(@settings.window else remembered.size)
+}
+
+// Whether an option had paid by then, but not in the latest `stale_age` rounds.
+fn Model.was_stale(self, option: Size, after_rounds: Size) -> Bool {
+  age = @settings.stale_age else return false
+  rounds = @log[..after_rounds]
+  has_paid(option, rounds) and not has_paid(option, rounds.last_items(age))
+}
+
+fn Model.is_stale(self, option: Size) -> Bool { @was_stale(option, after_rounds: @log.size) }
+
+fn has_paid(option: Size, rounds: [Round]) -> Bool {
+  rounds.any(round => round.option == option and round.reward is not none)
 }
 
 fn Model.mean(self, option: Size) -> F64? {
@@ -99,7 +119,7 @@ fn Model.stay_or_check(edit self, held: Size, random: u64) -> Size {
     candidates = @options().filter(option => {
       remembered = @remembered(option).size
       is_unproven = remembered < @settings.trusted_rewards and @settings.window != remembered
-      option != held and (is_unproven or @looks_better(option, held))
+      option != held and (is_unproven or @is_stale(option) or @looks_better(option, held))
     })
 
     if not candidates.is_empty() {
@@ -157,6 +177,7 @@ fn Model.observe(edit self, round: Round) {
 fn expect_the_same_reports(agent: Agent, model: Model, option: Size) {
   expect agent.reward_count(option) == model.paid(option).size
   expect agent.remembered_count(option) == model.remembered(option).size
+  expect agent.is_stale(option) == model.is_stale(option)
   match model.mean(option) {
     some(expected) =>
       expect agent.mean_reward(option) is some(mean) and mean.is_near(expected, 1e-12)
@@ -207,6 +228,7 @@ test "an agent makes every choice that a plain model does" (
   exploring: Few,
   interval: Few,
   window: Few?,
+  staleness: Few?,
   seed: u32,
 ) {
   settings = Settings {
@@ -217,6 +239,7 @@ test "an agent makes every choice that a plain model does" (
     check_interval: interval + 1,
     trusted_rewards,
     window,
+    stale_age: staleness.map(root => root * root),
   }
 
   expect_the_same_life(settings, seed)
@@ -226,5 +249,5 @@ test "the defaults are those in README.md" {
   settings = Settings { options: 1, explore_rounds: 1 }
   expect settings.confirm_rounds == 3 and settings.collision_limit == 8
   expect settings.check_interval == 100 and settings.trusted_rewards == 30
-  expect settings.window is none
+  expect settings.window is none and settings.stale_age is none
 }
