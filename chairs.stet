@@ -74,7 +74,7 @@ spec fn State.fits(self, settings: Settings, chosen: Size?) -> Bool {
 }
 
 pub fn Agent.new(settings: Settings) -> Agent {
-  tallies = List.filled(settings.options, Tally.new(settings.window))
+  tallies = List.filled(settings.options, Tally.new(settings.window, settings.stale_age))
   Agent { settings, chosen: none, tallies, census: Census.new(), state: :exploring }
 }
 
@@ -166,7 +166,7 @@ pub fn Agent.observe(edit self, outcome: Outcome) fails Refusal {
   option = @chosen else fail :nothing_chosen
   if outcome is :reward(reward) {
     if not reward.is_finite() { fail :reward_not_finite }
-    @tallies[option].add(reward, @now, @settings.stale_age)
+    @tallies[option].add(reward, @now)
   }
 
   @now += 1
@@ -246,7 +246,7 @@ pub fn Agent.reward_count(self, option: Size) -> Size {
 pub fn Agent.remembered_count(self, option: Size) -> Size {
   require option < @settings.options
 
-  @tallies[option].remembered
+  @tallies[option].remembered()
 }
 
 // Whether an option has paid, but not in the latest `stale_age` rounds. It keeps its mean until it
@@ -254,7 +254,7 @@ pub fn Agent.remembered_count(self, option: Size) -> Size {
 pub fn Agent.is_stale(self, option: Size) -> Bool {
   require option < @settings.options
 
-  @tallies[option].is_stale(@now, @settings.stale_age)
+  @tallies[option].is_stale(@now)
 }
 
 // The mean of the remembered rewards, or none if the option has never paid.

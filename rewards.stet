@@ -8,45 +8,69 @@ import ./window { Window }
 pub type Tally {
   // This covers the agent's whole life.
   pub readonly count: Size = 0,
-  // How many of the latest rewards the mean covers.
-  pub readonly remembered: Size = 0,
+  // This covers the remembered rewards.
   pub readonly mean: F64? = none,
-  // How many rounds had ended with the latest reward.
-  paid_at: Size = 0,
-  window: Window?,
+  // A check reads every tally, so they're kept small for an agent that never forgets.
+  memory: Box<Memory>? = none,
 }
   claim (@mean is none) == (@count == 0)
   claim if @mean is some(mean) { mean.is_finite() }
 
-pub fn Tally.new(window: Positive?) -> Tally {
-  Tally { window: window.map(capacity => Window.new(capacity)) }
+// What it takes to forget an option's rewards.
+type Memory {
+  window: Window?,
+  stale_age: Positive?,
+  remembered: Size = 0,
+  // How many rounds had ended with the latest reward.
+  paid_at: Size = 0,
 }
 
+pub fn Tally.new(window: Positive? = none, stale_age: Positive? = none) -> Tally {
+  if window is none and stale_age is none { return Tally {} }
+  Tally { memory: Box.of(Memory { window: window.map(size => Window.new(size)), stale_age }) }
+}
+
+// How many of the latest rewards the mean covers.
+pub fn Tally.remembered(self) -> Size { @memory?.remembered else @count }
+
 // `now` is how many rounds the agent has ended.
-pub fn Tally.is_stale(self, now: Size, stale_age: Positive?) -> Bool {
-  stale_age is some(age) and @count > 0 and now - @paid_at >= age
+pub fn Tally.is_stale(self, now: Size) -> Bool { @memory is some(memory) and memory.is_stale(now) }
+
+fn Memory.is_stale(self, now: Size) -> Bool {
+  @stale_age is some(age) and @remembered > 0 and now - @paid_at >= age
 }
 
 // Takes in the reward of the round that's under way, which `now` doesn't count yet.
-pub fn Tally.add(edit self, reward: F64, now: Size, stale_age: Positive?) {
+pub fn Tally.add(edit self, reward: F64, now: Size) {
   proved require reward.is_finite()
 
   claim @count == old @count + 1
 
-  starts_afresh = @is_stale(now, stale_age)
   @count += 1
+  mean = @mean else reward
+  @mean = match edit @memory {
+    some(memory) => memory.add(mean, reward, now)
+    none => next_mean(mean, reward, @count)
+  }
+}
+
+// Forgets what it should, remembers the reward, and returns the new mean.
+fn Memory.add(edit self, mean: F64, reward: F64, now: Size) -> F64 {
+  proved require mean.is_finite() and reward.is_finite()
+
+  was_stale = @is_stale(now)
   @paid_at = now + 1
   if edit @window is some(window) {
-    if starts_afresh { window.clear() }
+    if was_stale { window.clear() }
     window.add(reward)
     @remembered = window.count()
-    @mean = window.mean()
-  } else if starts_afresh {
+    window.mean()
+  } else if was_stale {
     @remembered = 1
-    @mean = reward
+    reward
   } else {
     @remembered += 1
-    @mean = next_mean(@mean else reward, reward, @remembered)
+    next_mean(mean, reward, @remembered)
   }
 }
 

@@ -1,14 +1,11 @@
 fn tally_of(rewards: [F64]) -> Tally {
-  var tally = Tally.new(window: none)
-  for now, reward in rewards { tally.add(reward, now, stale_age: none) }
+  var tally = Tally.new()
+  for now, reward in rewards { tally.add(reward, now) }
   tally
 }
 
-expect tally_of([]) == Tally { count: 0, remembered: 0, mean: none, window: none }
-
-expect tally_of([1.0, -2.0, 7.0, 2.0])
-  == Tally { count: 4, remembered: 4, mean: 2.0, paid_at: 4, window: none }
-
+expect tally_of([]) == Tally { count: 0, mean: none }
+expect tally_of([1.0, -2.0, 7.0, 2.0]) == Tally { count: 4, mean: 2.0 }
 expect tally_of([2.0]).beats(tally_of([1.0])) and not tally_of([1.0]).beats(tally_of([1.0]))
 expect not tally_of([]).beats(tally_of([-1.0]))
 
@@ -25,10 +22,10 @@ test "a steady reward is its own mean, so equal options stay tied" {
 
 // A sum that overflowed would be clamped to something finite, so this looks at the value too.
 test "the largest rewards don't overflow the mean" (signs: List<Bool>) {
-  var tally = Tally.new(window: none), total = 0.0
+  var tally = Tally.new(), total = 0.0
   for now, is_positive in signs {
     sign = if is_positive { 1.0 } else { -1.0 }
-    tally.add(sign * F64.max_value(), now, stale_age: none)
+    tally.add(sign * F64.max_value(), now)
     total += sign
     expect tally.mean is some(mean) and mean.is_finite()
     expect tally.mean is some(mean)

@@ -72,7 +72,7 @@ fn Seat.worth_checking(self, tallies: [Tally], now: Size, settings: Settings) ->
 
 // Whether an option's remembered rewards are too old or too few to judge it by.
 fn is_in_doubt(tally: Tally, now: Size, settings: Settings) -> Bool {
-  tally.is_stale(now, settings.stale_age) or tally.remembered < settings.enough_rewards()
+  tally.is_stale(now) or tally.remembered() < settings.enough_rewards()
 }
 
 // Returns false if this is the collision at which the agent has to give up its option.
