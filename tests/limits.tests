@@ -75,26 +75,44 @@ fn Margins.settings(self, world: World) -> Settings {
   }
 }
 
-// The seed is drawn too, so the limits on rounds are far beyond what an unlucky run needs.
-test "with any advised settings, agents that arrive in two waves settle and move up" (
-  margins: Margins,
-  early: UpTo20,
-  late: UpTo20,
-  spare_options: UpTo20,
-  seed: u32,
-) {
-  options = 2 + early + late + spare_options
-  var world = World.new(List.filled_by(options, option => F64(option)), seed, :spread(1.0))
-  settings = margins.settings(world)
+data Group { early: UpTo20, late: UpTo20, spare_options: UpTo20, seed: u32 }
 
-  for arrivals in [2 + early, late] {
+fn Group.world(self) -> World {
+  options = 2 + @early + @late + @spare_options
+  World.new(List.filled_by(options, option => F64(option)), @seed, :spread(1.0))
+}
+
+// The seed is drawn too, so the limits on rounds are far beyond what an unlucky run needs.
+fn Group.expect_to_settle_and_move_up(self, settings: Settings) {
+  var world = @world()
+  for arrivals in [2 + @early, @late] {
     world.join(arrivals, settings)
     _ = world.run(settings.explore_rounds)
     expect world.reaches(now => now.is_shared_out(), 5000)
   }
 
   world.remove_best_placed()
-  expect world.reaches(now => now.is_at_its_best(), 40 * options * settings.check_interval)
+  expect world.reaches(now => now.is_at_its_best(), 40 * settings.options * settings.check_interval)
+}
+
+test "with any advised settings, agents that arrive in two waves settle and move up" (
+  margins: Margins,
+  group: Group,
+) {
+  group.expect_to_settle_and_move_up(margins.settings(group.world()))
+}
+
+test "they also do with any advised window and stale age" (
+  margins: Margins,
+  group: Group,
+  window_margin: UpTo80?,
+  age_margin: u16?,
+) {
+  settings = margins.settings(group.world())
+  least_age = 3 * settings.options * settings.check_interval
+  window = window_margin.map(margin => 50 + margin)
+  stale_age = age_margin.map(margin => least_age + Int(margin))
+  group.expect_to_settle_and_move_up(Settings { ..settings, window, stale_age })
 }
 
 test "at the tightest advised settings, a large group is unsettled in under 1 round in 100" {

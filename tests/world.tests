@@ -6,7 +6,14 @@ import random
 // A reward is either 1 or 0, or else is spread evenly up to some distance either side of the mean.
 pub type Noise = one_or_zero | spread(F64)
 
-pub data World { means: List<F64>, noise: Noise, agents: List<Agent> = [], rng: random.Rng }
+pub data World {
+  means: List<F64>,
+  noise: Noise,
+  agents: List<Agent> = [],
+  rng: random.Rng,
+  // All the rewards so far.
+  earned: F64 = 0.0,
+}
 
 pub fn World.new(means: [F64], seed: Int, noise: Noise = :one_or_zero) -> World {
   World { means, noise, rng: random.new(seed) }
@@ -42,12 +49,20 @@ pub fn World.run(edit self, rounds: Size) -> F64 {
         @agents[at].observe(:collision)
       } else {
         reward = @draw_reward(option)
+        @earned += reward
         @agents[at].observe(:reward(reward))
       }
     }
   }
 
   F64(collisions) / F64(rounds * @agents.size)
+}
+
+// Plays some rounds, and returns the group's share of what the best options would pay it.
+pub fn World.run_and_score(edit self, rounds: Size) -> F64 {
+  before = @earned
+  _ = @run(rounds)
+  (@earned - before) / (F64(rounds) * @means.sorted().last_items(@agents.size).sum())
 }
 
 // The options that agents hold, in order. One that's held twice is listed twice.
