@@ -12,6 +12,7 @@ import ./rewards { Tally }
 import ./search { Search }
 import ./seat { Seat }
 import ./settings
+import ./window { is_among, is_mean_of }
 
 pub type Interval = settings.Interval
 
@@ -50,6 +51,7 @@ pub type Agent {
   state: State,
 }
   claim @tallies.size == @settings.options
+  claim every tally in @tallies { tally.limits() == (@settings.window, @settings.stale_age) }
   claim if @chosen is some(option) { option < @settings.options }
   claim @state.fits(@settings, @chosen)
 
@@ -86,6 +88,7 @@ pub fn Agent.choose(edit self, random: u64) -> Size {
 
   // Choosing teaches the agent nothing.
   claim identical(@tallies, old @tallies) and identical(@census, old @census)
+  claim @now == old @now
 
   // Exploring can reach every option, and favors none.
   claim if old @chosen is none and (old self).phase() == :exploring {
@@ -120,6 +123,7 @@ pub fn Agent.observe(edit self, outcome: Outcome) fails Refusal {
     } else {
       @reward_count(option) == (old self).reward_count(option)
         and identical(@mean_reward(option), (old self).mean_reward(option))
+        and identical(@remembered_rewards(option), (old self).remembered_rewards(option))
     }
   }
 
@@ -246,6 +250,12 @@ pub fn Agent.reward_count(self, option: Size) -> Size {
 pub fn Agent.remembered_count(self, option: Size) -> Size {
   require option < @settings.options
 
+  claim result == @remembered_rewards(option).size
+
+  // An option that has paid remembers something, and never more than it should.
+  claim min(1, @reward_count(option)) <= result <= @reward_count(option)
+  claim if @settings.window is some(window) { result <= window }
+
   @tallies[option].remembered()
 }
 
@@ -262,7 +272,14 @@ pub fn Agent.mean_reward(self, option: Size) -> F64? {
   require option < @settings.options
 
   claim (result is none) == (@reward_count(option) == 0)
-  claim if result is some(mean) { mean.is_finite() }
+  claim if result is some(mean) {
+    mean.is_finite() and is_among(mean, @remembered_rewards(option))
+  }
+
+  // No reward that has left the window plays any part.
+  claim if result is some(mean) and @settings.window is not none {
+    is_mean_of(mean, @remembered_rewards(option))
+  }
 
   @tallies[option].mean
 }
@@ -280,6 +297,16 @@ pub fn Agent.ranking(self) -> List<Size> {
   }
 
   rewards.rank(@tallies)
+}
+
+// For proofs: the rewards that an option remembers, with the latest last.
+pub spec fn Agent.remembered_rewards(self, option: Size) -> [F64] {
+  if option < @tallies.size { @tallies[option].rewards } else { [] }
+}
+
+// For proofs: how many rounds have ended since an option last paid, if there's a stale age.
+pub spec fn Agent.rounds_since_paid(self, option: Size) -> Int {
+  if option < @tallies.size { @now - 1 - @tallies[option].paid_at() } else { 0 }
 }
 
 // For proofs: the rounds spent exploring so far.

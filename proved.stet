@@ -36,6 +36,7 @@ pub fn mean_stays_among_rewards(settings: Settings, rounds: [Round], watched: Si
   var least = F64.infinity(), greatest = -F64.infinity()
   for round in rounds {
     invariant agent.settings == settings and not least.is_nan() and not greatest.is_nan()
+    invariant every reward in agent.remembered_rewards(watched) { least <= reward <= greatest }
 
     option = agent.choose(round.random)
     agent.observe(round.outcome) catch _ { continue }
@@ -50,6 +51,45 @@ pub fn mean_stays_among_rewards(settings: Settings, rounds: [Round], watched: Si
     some(mean) => has_paid and least <= mean <= greatest
     none => not has_paid
   }
+}
+
+// An option is stale exactly when it has paid, and the set number of rounds have ended since. It
+// remembers the rewards since it last paid while stale, but only as many of the latest as fit in
+// the window, and its mean is between the least and the greatest of those.
+pub fn remembers_the_right_rewards(settings: Settings, rounds: [Round], watched: Size) -> Bool {
+  require watched < settings.options
+
+  claim result
+
+  var agent = Agent.new(settings), kept = List<F64>(), since_paid = 0, is_stale = false
+  for round in rounds {
+    invariant agent.settings == settings and identical(agent.remembered_rewards(watched), kept)
+    invariant agent.is_stale(watched) == is_stale
+    invariant if settings.stale_age is not none and kept.size > 0 {
+      agent.rounds_since_paid(watched) == since_paid
+    }
+
+    option = agent.choose(round.random)
+    agent.observe(round.outcome) catch _ { continue }
+    since_paid += 1
+    if option == watched and round.outcome is :reward(reward) {
+      if is_stale { kept.clear() }
+      kept.push(reward)
+      if settings.window is some(window) and kept.size > window { _ = kept.remove(0) }
+      since_paid = 0
+    }
+
+    is_stale = not kept.is_empty() and settings.stale_age is some(age) and since_paid >= age
+  }
+
+  is_among_kept = match agent.mean_reward(watched) {
+    some(mean) => kept.any(reward => reward <= mean) and kept.any(reward => reward >= mean)
+    none => kept.is_empty()
+  }
+
+  is_among_kept
+    and agent.remembered_count(watched) == kept.size
+    and agent.is_stale(watched) == is_stale
 }
 
 // An agent is left without its option exactly when it has collided there in the set number of

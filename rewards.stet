@@ -2,7 +2,7 @@
 // reach this module.
 
 import ./settings { Positive }
-import ./window { Window }
+import ./window { Window, is_among, is_mean_of }
 
 // The rewards that one option has paid.
 pub type Tally {
@@ -12,17 +12,46 @@ pub type Tally {
   pub readonly mean: F64? = none,
   // A check reads every tally, so they're kept small for an agent that never forgets.
   memory: Box<Memory>? = none,
+  // The remembered rewards, with the latest last. Only a window really stores them.
+  pub readonly rewards: ProofOnly<List<F64>> = proof_only([]),
 }
   claim (@mean is none) == (@count == 0)
-  claim if @mean is some(mean) { mean.is_finite() }
+  claim if @mean is some(mean) { mean.is_finite() and is_among(mean, @rewards) }
+  claim @rewards.size <= @count and (@rewards.size == 0) == (@count == 0)
+  claim match @memory {
+    some(memory) => memory.holds(@rewards, @mean)
+    none => @rewards.size == @count
+  }
 
 // What it takes to forget an option's rewards.
 type Memory {
   window: Window?,
   stale_age: Positive?,
   remembered: Size = 0,
-  // How many rounds had ended with the latest reward.
+  // The round of the latest reward, counting from 0.
   paid_at: Size = 0,
+}
+
+// Whether a memory agrees with its tally.
+spec fn Memory.holds(self, rewards: [F64], mean: F64?) -> Bool {
+  @remembered == rewards.size
+    and if @window is some(window) {
+      identical(window.rewards(), rewards) and if mean is some(value) { is_mean_of(value, rewards) }
+    }
+}
+
+// For proofs: the settings that a tally was made with.
+pub spec fn Tally.limits(self) -> (Positive?, Positive?) {
+  (@memory?.window?.capacity, @memory?.stale_age)
+}
+
+// For proofs: the round of the latest reward, if there's a stale age.
+pub spec fn Tally.paid_at(self) -> Int { @memory?.paid_at else 0 }
+
+// What an option remembers once it has paid again.
+pub spec fn after_reward(before: [F64], reward: F64, was_stale: Bool, window: Positive?) -> [F64] {
+  all = if was_stale { [reward] } else { before + [reward] }
+  if window is some(most) and all.size > most { all[all.size - most..] } else { all }
 }
 
 pub fn Tally.new(window: Positive? = none, stale_age: Positive? = none) -> Tally {
@@ -33,33 +62,44 @@ pub fn Tally.new(window: Positive? = none, stale_age: Positive? = none) -> Tally
 // How many of the latest rewards the mean covers.
 pub fn Tally.remembered(self) -> Size { @memory?.remembered else @count }
 
-// `now` is how many rounds the agent has ended.
+// `now` is the number of the current round, counting from 0, which is how many have ended.
 pub fn Tally.is_stale(self, now: Size) -> Bool { @memory is some(memory) and memory.is_stale(now) }
 
 fn Memory.is_stale(self, now: Size) -> Bool {
-  @stale_age is some(age) and @remembered > 0 and now - @paid_at >= age
+  @stale_age is some(age) and @remembered > 0 and now - @paid_at > age
 }
 
-// Takes in the reward of the round that's under way, which `now` doesn't count yet.
 pub fn Tally.add(edit self, reward: F64, now: Size) {
   proved require reward.is_finite()
 
-  claim @count == old @count + 1
+  claim @count == old @count + 1 and @limits() == (old self).limits()
+  claim if @limits().1 is not none { @paid_at() == now }
 
+  spec was_stale = (old self).is_stale(now)
+  claim identical(@rewards, after_reward(old @rewards, reward, was_stale, @limits().0))
+
+  // With no window, each reward draws the mean towards itself by its share.
+  spec before = if was_stale { reward } else { old @mean else reward }
+  claim if @limits().0 is none {
+    @mean is some(after) and is_next_mean(before, reward, @remembered(), after)
+  }
+
+  @rewards = proof_only(after_reward(@rewards, reward, was_stale, @limits().0))
   @count += 1
   mean = @mean else reward
   @mean = match edit @memory {
     some(memory) => memory.add(mean, reward, now)
-    none => next_mean(mean, reward, @count)
+    none => next_mean(mean, reward, @count - 1)
   }
 }
 
 // Forgets what it should, remembers the reward, and returns the new mean.
 fn Memory.add(edit self, mean: F64, reward: F64, now: Size) -> F64 {
   proved require mean.is_finite() and reward.is_finite()
+  proved require @remembered > 0 or mean == reward
 
   was_stale = @is_stale(now)
-  @paid_at = now + 1
+  @paid_at = now
   if edit @window is some(window) {
     if was_stale { window.clear() }
     window.add(reward)
@@ -70,17 +110,21 @@ fn Memory.add(edit self, mean: F64, reward: F64, now: Size) -> F64 {
     reward
   } else {
     @remembered += 1
-    next_mean(mean, reward, @remembered)
+    next_mean(mean, reward, @remembered - 1)
   }
 }
 
-// Takes a reward into a running mean. The count includes that reward.
-fn next_mean(mean: F64, reward: F64, count: Positive) -> F64 {
+// Takes a reward into the running mean of some earlier ones. The first is its own mean.
+fn next_mean(mean: F64, reward: F64, earlier: Size) -> F64 {
   proved require mean.is_finite() and reward.is_finite()
+  proved require earlier > 0 or mean == reward
 
   // A reward only draws the mean towards itself.
   claim mean <= result <= reward or reward <= result <= mean
-  claim is_next_mean(mean, reward, count, result)
+  claim is_next_mean(mean, reward, earlier + 1, result)
+
+  count = earlier + 1
+  prove F64(count) >= 2.0 or mean == reward
 
   // Each is divided first, since the difference of two finite numbers can overflow.
   moved = mean + (reward / F64(count) - mean / F64(count))
@@ -94,7 +138,7 @@ fn next_mean(mean: F64, reward: F64, count: Positive) -> F64 {
 
 // Whether a mean went the right share of the way to a reward, apart from rounding. The count
 // includes that reward. This says nothing about huge numbers, whose rounding is too hard to prove.
-pub spec fn is_next_mean(before: F64, reward: F64, count: Size, after: F64) -> Bool {
+pub spec fn is_next_mean(before: F64, reward: F64, count: Int, after: F64) -> Bool {
   if before.abs() <= 1e50 and reward.abs() <= 1e50 {
     error = after - (before + (reward - before) / F64(count))
     error.abs() <= 1e-14 * (before.abs() + reward.abs()) + 1e-50

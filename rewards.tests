@@ -4,8 +4,8 @@ fn tally_of(rewards: [F64]) -> Tally {
   tally
 }
 
-expect tally_of([]) == Tally { count: 0, mean: none }
-expect tally_of([1.0, -2.0, 7.0, 2.0]) == Tally { count: 4, mean: 2.0 }
+expect tally_of([]).count == 0 and tally_of([]).mean is none
+expect tally_of([1.0, -2.0, 7.0, 2.0]).count == 4 and tally_of([1.0, -2.0, 7.0, 2.0]).mean == 2.0
 expect tally_of([2.0]).beats(tally_of([1.0])) and not tally_of([1.0]).beats(tally_of([1.0]))
 expect not tally_of([]).beats(tally_of([-1.0]))
 

@@ -39,15 +39,63 @@ fn Summary.mean(self, count: Size) -> F64 {
   if mean > @greatest { @greatest } else if mean >= @least { mean } else { @least }
 }
 
+spec fn summary_of(rewards: [F64]) -> Summary {
+  last = rewards.last() else return Summary {}
+  summary_of(rewards[..rewards.size - 1]).join(Summary.of(last))
+}
+
+// A summary's least and greatest are rewards that it covers.
+proof fn has_its_extremes(rewards: [F64]) {
+  require rewards.size > 0, every reward in rewards { reward.is_finite() }
+
+  spec summary = summary_of(rewards)
+  claim summary.least.is_finite() and summary.greatest.is_finite()
+  claim summary.least <= summary.greatest
+  claim any reward in rewards { reward <= summary.least }
+  claim any reward in rewards { reward >= summary.greatest }
+
+  if rewards.size > 1 { has_its_extremes(rewards[..rewards.size - 1]) }
+}
+
+// Whether a mean is between the least and the greatest of some rewards.
+pub spec fn is_among(mean: F64, rewards: [F64]) -> Bool {
+  (any reward in rewards { reward <= mean }) and (any reward in rewards { reward >= mean })
+}
+
+// Whether a mean comes from these rewards and from nothing else. Only the order in which they're
+// added up is left open.
+pub spec fn is_mean_of(mean: F64, rewards: [F64]) -> Bool {
+  any split in 0..=rewards.size {
+    is_split_mean(mean, rewards[..split].reversed(), rewards[split..])
+  }
+}
+
+spec fn is_split_mean(mean: F64, some_rewards: [F64], the_rest: [F64]) -> Bool {
+  count = some_rewards.size + the_rest.size
+  count <= 1 << 56
+    and identical(mean, summary_of(some_rewards).join(summary_of(the_rest)).mean(count))
+}
+
 pub type Window {
   pub readonly capacity: Positive,
   // One item stands in for each of the older rewards, with the oldest last. It sums up that reward
   // and those before it in this list, so removing the last leaves no trace in the rest.
   older: List<Summary> = [],
+  older_rewards: ProofOnly<List<F64>> = proof_only([]),
   // The rewards that have come since, with the latest last.
   newer: List<F64> = [],
   newer_summary: Summary = Summary {},
 }
+  // It never stores more than a window of rewards.
+  claim @older.size + @newer.size <= @capacity
+  claim @older.size == @older_rewards.size
+  claim every at, summary in @older { identical(summary, summary_of(@older_rewards[..at + 1])) }
+  claim identical(@newer_summary, summary_of(@newer))
+  claim every reward in @older_rewards { reward.is_finite() }
+  claim every reward in @newer { reward.is_finite() }
+
+// For proofs: the remembered rewards, with the latest last.
+pub spec fn Window.rewards(self) -> [F64] { @older_rewards.reversed() + @newer }
 
 pub fn Window.new(capacity: Positive) -> Window { Window { capacity } }
 
@@ -57,27 +105,53 @@ pub fn Window.clear(edit self) { self = Window.new(@capacity) }
 
 // Remembers a reward, and forgets the oldest if there's no room for both.
 pub fn Window.add(edit self, reward: F64) {
+  proved require reward.is_finite()
+
+  claim @capacity == old @capacity
+  spec before = (old self).rewards()
+  claim identical(@rewards(), before[if before.size == @capacity { 1 } else { 0 }..] + [reward])
+
   if @count() == @capacity { @forget_oldest() }
   @newer.push(reward)
   @newer_summary = @newer_summary.join(Summary.of(reward))
 }
 
 fn Window.forget_oldest(edit self) {
+  proved require @count() > 0
+
+  claim @capacity == old @capacity and identical(@rewards(), (old self).rewards()[1..])
+
   if @older.is_empty() {
     var summary = Summary {}
     while @newer.pop() is some(reward) {
+      invariant @capacity == old @capacity and @older.size == @older_rewards.size
+      invariant @older.size + @newer.size == (old @newer).size
+      invariant identical(@newer + @older_rewards.reversed(), old @newer)
+      invariant identical(summary, summary_of(@older_rewards))
+      invariant every at, item in @older { identical(item, summary_of(@older_rewards[..at + 1])) }
+
       summary = summary.join(Summary.of(reward))
       @older.push(summary)
+      @older_rewards = proof_only(@older_rewards + [reward])
     }
 
     @newer_summary = Summary {}
   }
 
   _ = @older.pop()
+  @older_rewards = proof_only(@older_rewards[..@older.size])
 }
 
 pub fn Window.mean(self) -> F64 {
   proved require @count() > 0
+
+  claim result.is_finite() and is_among(result, @rewards())
+  claim is_mean_of(result, @rewards())
+
+  proof if @older.size > 0 { has_its_extremes(@older_rewards) }
+  proof if @newer.size > 0 { has_its_extremes(@newer) }
+  prove identical(@rewards()[..@older.size].reversed(), @older_rewards)
+  prove identical(@rewards()[@older.size..], @newer)
 
   older_summary = @older.last() else Summary {}
   older_summary.join(@newer_summary).mean(@count())
