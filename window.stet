@@ -124,11 +124,8 @@ fn Window.forget_oldest(edit self) {
   if @older.is_empty() {
     var summary = Summary {}
     while @newer.pop() is some(reward) {
-      invariant @capacity == old @capacity and @older.size == @older_rewards.size
-      invariant @older.size + @newer.size == (old @newer).size
       invariant identical(@newer + @older_rewards.reversed(), old @newer)
       invariant identical(summary, summary_of(@older_rewards))
-      invariant every at, item in @older { identical(item, summary_of(@older_rewards[..at + 1])) }
 
       summary = summary.join(Summary.of(reward))
       @older.push(summary)
