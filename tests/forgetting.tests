@@ -1,6 +1,8 @@
 // What one agent remembers, and what it does about it.
 
 import chairs { Agent, Outcome, Settings }
+import sim
+import tasks
 
 const one_option = Settings { options: 1, explore_rounds: 100 }
 const two_options = Settings { options: 2, explore_rounds: 100 }
@@ -137,4 +139,18 @@ test "the held option goes stale too, and is still held" {
   _ = play(edit agent, 0, :reward(0.1))
   expect report(agent, 0) == (0.1, 1, 6)
   expect agent.phase() == :settled and agent.held_option() == 0 and agent.estimated_agents() == 1
+}
+
+fn panics(ask: concurrent fn() -> Bool) -> Bool {
+  _ = tasks.isolated(() => ask()) catch _ { return true }
+  false
+}
+
+test "asking about an option that doesn't exist panics, as it does for its mean" {
+  sim.allow_panics(3)
+  agent = Agent.new(Settings { ..two_options, window: each(none, some(2)) })
+  option = each(1, 2)
+  expect panics(() => agent.mean_reward(option) is none) == (option == 2)
+  expect panics(() => agent.remembered_count(option) == 0) == (option == 2)
+  expect panics(() => agent.is_stale(option)) == (option == 2)
 }
