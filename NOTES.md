@@ -10,7 +10,7 @@ None.
 4. An agent only ever chooses an option that exists.
 5. An agent only takes an option that it has just found free, and only trades its own for one that looks better.
 6. A report that's refused changes nothing.
-7. Agents that are no more than the options end up on different ones, and move up when a better one is vacated. This depends on their random numbers, so it's likely and not certain. It needs `check_interval` of at least 50, `collision_limit` of at least 5, `confirm_rounds` from 3 to a fifth of `check_interval`, and `trusted_rewards` of at least 30. Moving up also needs rewards that tell the options apart. A `window` or a `stale_age` has to be in the range that README.md advises, which includes 100 with 2,000 on six options. README.md says what happens beyond those limits.
+7. Agents that are no more than the options end up on different ones, and move up when a better one is vacated. This depends on their random numbers, so it's likely and not certain. It needs `check_interval` of at least 50, `collision_limit` of at least 5, `confirm_rounds` from 3 to a fifth of `check_interval`, and `trusted_rewards` of at least 30. Moving up also needs rewards that tell the options apart. Any `window` has to be at least 50, and any `stale_age` at least 3 × `options` × `check_interval`, which with the defaults includes 100 with 2,000 on six options. Agents that forget still make a move on luck now and then. README.md says what happens beyond those limits.
 8. An agent makes progress. Exploring ends on time, a seeker takes an option once it's confirmed free, a check comes when it's due, and a better option that a check confirms free is taken.
 9. The ranking has each option exactly once, in order.
 10. A mean is none exactly when its count is 0. Otherwise it's the plain mean of the option's remembered rewards apart from their own rounding, is finite, and lies between the least and the greatest of them. A forgotten reward leaves no trace, however large it was.
@@ -20,6 +20,7 @@ None.
 ## Other rules
 - With a `window` of W, an option remembers at most its latest W rewards. The ranking, searches, checks and moves go by their mean. The reward count covers the agent's whole life.
 - With a `stale_age` of S, an option that has paid is *stale* once S more rounds have ended since the round of its latest reward. Every accepted outcome ends a round. A stale option, even the held one, keeps its mean and remembered rewards until it next pays, and then remembers only that reward.
+- With a window, the order in which rewards are added up varies. So two options that remember the same rewards can differ in the last digits of their means, unless the rewards are all equal or add up exactly, as small whole numbers do.
 - Forgetting never takes an agent back to exploring, or changes its estimate of the agents.
 - A search starts among as many of the best options as the estimated number of agents. It takes in the next best after every four collisions for each estimated agent, so an estimate that's too low only costs time.
 - A seeker leaves an option at its first collision there, unless that option has paid it three rounds in a row. It then has a *foothold*, and stays until it settles or collides three times in a row. Any collision starts the confirmation over. This only arises if `confirm_rounds` is above 3.

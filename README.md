@@ -32,7 +32,9 @@ The package reads no clock and draws no random numbers. Give each agent a source
 | `phase()` | One of the four phases below. |
 | `held_option()` | The option that the agent has settled on, or none. |
 | `estimated_agents()` | How many agents there seem to be, including this one. It's fixed once exploring ends. |
-| `mean_reward(option)`, `reward_count(option)` | What an option has paid. The mean is none until it has paid. Asking about an option that doesn't exist panics. |
+| `mean_reward(option)` | The mean of the option's remembered rewards, or none until it has paid. Asking about an option that doesn't exist panics, here and in the next two rows. |
+| `reward_count(option)`, `remembered_count(option)` | How many rewards the option has paid in the agent's whole life, and how many of those are remembered. |
+| `is_stale(option)` | Whether the option has paid, but not in the latest `stale_age` rounds. |
 | `ranking()` | Every option by mean reward, highest first, after any that have never paid. Ties are in order of number. |
 | `collisions_in_a_row()` | The current run of collisions on the held option. |
 
@@ -49,11 +51,48 @@ The package reads no clock and draws no random numbers. Give each agent a source
 | `confirm_rounds` | 3 | An option is free once it has paid this many rounds in a row. Below 3, agents more often take an option whose holder is away on a check. |
 | `collision_limit` | 8 | A settled agent gives up its option at this many collisions in a row. Keep it well above 1, since other agents' checks cause single collisions. |
 | `check_interval` | 100 | A check falls due after a random number of rounds on the held option, from half of this to all of it. |
-| `trusted_rewards` | 30 | An option that has paid fewer rewards than this is worth checking, however poor they were. |
+| `trusted_rewards` | 30 | An option that remembers fewer rewards than this is worth checking, however poor they were, unless they fill the window. |
+| `window` | none | Each option remembers at most this many of its latest rewards. |
+| `stale_age` | none | An option is stale once this many more rounds have ended since it last paid. It's then worth checking. |
 
-Each is at least 1, and `check_interval` is at least 2.
+Each that's set is at least 1, and `check_interval` is at least 2.
 
-Agents may join and leave at any time. They need to share rounds, and to be no more than the options. Means cover an agent's whole life, so it's slow to notice that an option has got better or worse, and it doesn't check one that looks worse after `trusted_rewards` rewards. Checks never stop, and with the defaults they make about 2 or 3 rounds in 100 collide. Rarely, an agent takes an option whose holder is away on a check, and then they collide there until one or both give it up and search again.
+Agents may join and leave at any time. They need to share rounds, and to be no more than the options. Unless it's told to forget, an agent's means cover its whole life, so it's slow to notice that an option has got better or worse, and it doesn't check one that looks worse after `trusted_rewards` rewards. Checks never stop, and with the defaults they make about 2 or 3 rounds in 100 collide. Rarely, an agent takes an option whose holder is away on a check, and then they collide there until one or both give it up and search again.
+
+## Following options that get better or worse
+Let the agent forget, with either setting or both:
+
+```stet
+var agent = Agent.new(Settings { options: 6, explore_rounds: 1200, window: 100, stale_age: 2000 })
+```
+
+- **A `window` lets it leave an option that has got worse.** The mean covers only the latest rewards. Start with 100, and use more if rewards are noisy or close. With a window alone, an agent that leaves an option during an outage may never come back, so usually set both.
+- **A `stale_age` lets it find one that has got better.** An option that hasn't paid for that long is checked again. It keeps its mean until it next pays, and then remembers only that reward. Start with 3 × `options` × `check_interval`, or a little more. An agent checks one option at a time, so with a short age it never learns much about any of them.
+
+The table gives a group's percentage of what the best options would pay. Rewards are 1 or 0, collisions earn nothing, and the other settings are as advised. After a long time, either nothing changes, or the best option's chance *drops* to 0, or the worst one's *rises* to 1.
+
+| Group | `window` | `stale_age` | No change | Drop | Rise |
+|-|-:|-:|-:|-:|-:|
+| 3 agents on 6 options | none | none | 98.2 | 78.2 | 84.6 |
+| | 100 | none | 98.2 | 96.5 | 84.6 |
+| | none | 2,000 | 98.1 | 76.7 | 95.3 |
+| | **100** | **2,000** | **98.0** | **97.1** | **95.6** |
+| | 3 | 2,000 | 94.2 | 92.3 | 94.7 |
+| | 100 | 100 | 93.8 | 93.5 | 93.6 |
+| 10 agents on 40 options | none | none | 97.6 | 94.1 | 94.7 |
+| | 100 | none | 97.6 | 97.1 | 94.7 |
+| | 100 | 2,000 | 89.4 | 89.4 | 90.1 |
+| | 100 | 12,000 | 96.1 | 95.9 | 96.3 |
+| 50 agents on 200 options | none | none | 97.4 | 96.5 | 96.7 |
+| | 100 | none | 97.2 | 97.1 | 96.6 |
+| | 100 | 2,000 | 86.3 | 86.3 | 86.5 |
+| | 100 | 60,000 | 95.8 | 95.8 | 95.8 |
+
+The six options' chances are 0.45, 0.8, 0.1, 0.95, 0.25 and 0.62, and the others' are evenly spaced from 0.05 to 0.95. The three groups first play 20,000, 108,000 and 440,000 rounds. They're then scored over 10,000, 50,000 and 200,000, or twice that for a rise, and averaged over 400, 40 and 10 runs.
+
+So with few options, forgetting gains a lot and costs almost nothing. With many, a window is still nearly free, but even the advised stale age costs about 1.5 points. It only pays there if enough of the options change.
+
+A million rounds with a window of 1,000 take about 15 ms in an optimized build, and a larger window takes about as long. A window grows as rewards fill it, to about 40 bytes for each. Without one, no list of rewards is stored.
 
 ## When a group stays settled
 Agents end up on different options, and move up to better vacancies, with the defaults and with settings in these ranges. Other settings are accepted, and all that's proved below holds for them, but the group may never come to rest. The figures are for six agents on six options, long after exploring, with one setting changed. A round is *unsettled* if some agent has no option to itself.
@@ -65,8 +104,11 @@ Agents end up on different options, and move up to better vacancies, with the de
 | `confirm_rounds` at 3 or more | Agents take options whose holders are away. At 1, nearly 1 round in 100 is unsettled. |
 | `confirm_rounds` at a fifth of `check_interval` or less | Agents break up each other's checks of a vacancy. At 300, they seldom move up. |
 | `trusted_rewards` at 30 or more | A few unlucky rewards can hide a better option for good. |
+| `window` unset, or at 50 or more | Agents move on luck. At 3, three agents are on the three best options in only 5 to 7 rounds of 10. |
+| `stale_age` unset, or at 3 × `options` × `check_interval` or more, which is 1,800 here | Agents judge by a few rewards, and move on luck. At 100, three agents are on the three best options in about 6 rounds of 10. |
 
 Even in those ranges, it's a matter of chance:
+- Agents that forget stay on different options even with short memories: on six options, under 1 round in 1,000 is unsettled. But they never stop moving on luck altogether. With the advised values, such as a window of 100 with a stale age of 2,000, they're on the very best of the six in about 9 rounds of 10 or more. Among many close options, they keep trading good ones for others that are nearly as good.
 - A large group near the first two limits is unsettled now and then. For 30 agents on 30 options, that's under 1 round in 100. It grows with the group, and at 1,000 agents it happens even with the defaults.
 - Moving up takes longer with more options, or a longer `check_interval`. With the defaults, allow 2,000 rounds for six options, and 15,000 or more for 40.
 - Options that are too close to tell apart are shared out, but a slightly better one may stay vacant.
@@ -77,9 +119,11 @@ Even in those ranges, it's a matter of chance:
 These hold for one agent, for all settings, random numbers and outcomes. The claims about its whole life are in proved.stet.
 
 **What it reports**
-- A collision changes no option's reward count or mean. A reward adds one to the count of the option that was chosen, and leaves the others' counts and means alone.
-- A mean is none exactly when its count is 0. Otherwise it's finite, and between the least and the greatest reward that the option has paid.
-- Each reward changes its option's reported mean by the right amount apart from rounding, if neither is over 1e50 in size. How rounding adds up over many rewards is only tested.
+- A collision changes no option's reward count, mean or remembered rewards. A reward adds one to the count of the option that was chosen, and leaves all three alone for the others.
+- An option is stale exactly when it has paid, and `stale_age` more rounds have ended since. It remembers the rewards from the last one that it paid while stale, or from its first, but at most the latest `window` of them. So once it has paid, it remembers at least one, and never more than the window or its count.
+- A mean is none exactly when its count is 0. Otherwise it's finite, and between the least and the greatest of the option's remembered rewards.
+- With a window, a mean is worked out from the remembered rewards and from no others, and at most a window of them is stored. That the formula gives their plain mean is only tested.
+- With no window, a reward on a stale option becomes its mean. Any other changes the mean by the right amount apart from rounding, if neither is over 1e50 in size. How rounding adds up over many rewards is only tested.
 - The ranking has each option exactly once, in the order given above.
 - The estimated number of agents is a whole number from one to the number of options. It's one if no round of exploring collided, and the number of options if they all did. It doesn't change after exploring.
 
@@ -87,7 +131,7 @@ These hold for one agent, for all settings, random numbers and outcomes. The cla
 - It only chooses options that exist.
 - Once settled, it's left without an option exactly when it has collided on its own in `collision_limit` consecutive rounds. No earlier collision moves it.
 - It only takes an option that has just paid it in `confirm_rounds` consecutive rounds. It only trades its own for one whose reported mean is higher.
-- It only checks an option that *deserves* it, by having a higher mean than its own or fewer than `trusted_rewards` rewards. It first spends at least half of `check_interval` rounds on its own, after settling or after its last check.
+- It only checks an option that *deserves* it, by having a higher mean than its own, being stale, or remembering fewer than `trusted_rewards` rewards and less than a full window. It first spends at least half of `check_interval` rounds on its own, after settling or after its last check.
 - `observe` fails exactly when nothing was chosen or the reward isn't finite, and then changes nothing.
 
 **That it makes progress**
@@ -99,7 +143,9 @@ These hold for one agent, for all settings, random numbers and outcomes. The cla
 The proofs rely on what the standard library says of its lists and sorting.
 
 ## What's only tested
-- The means' accuracy over many rewards or for huge ones, and how close the estimated number of agents is.
+- The means' accuracy with a window, over many rewards or for huge ones, and how close the estimated number of agents is.
+- The time that a window takes, in test/cost.stet. Its memory was measured by hand.
+- What forgetting gains and costs. tests/changes.tests repeats the table's rows for six options and three of those for 40, with fewer runs. The rest were measured once.
 - Which option a seeker tries, when it leaves one after a collision, how its search widens, which of the deserving options is checked, and how the waits vary. tests/model.tests compares every choice with that of a plain model.
 - Everything about groups: that agents settle on different options and on the best ones, and move up when one leaves. The tests simulate groups from fixed seeds, on 1 to 200 options, with tied, negative and extreme rewards, latecomers, departures, wrong estimates and too many agents. tests/limits.tests tries settings at the edges of the ranges above and beyond them, and draws settings from within them for groups of up to 42.
 
