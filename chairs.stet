@@ -35,6 +35,18 @@ Refusal is Shown {
   }
 }
 
+// Why `request_check` refused a request.
+pub type RequestRefusal = wrong_phase | already_held
+
+RequestRefusal is Shown {
+  fn text(self) -> Text {
+    match self {
+      :wrong_phase => "the agent is exploring, seeking or already checking"
+      :already_held => "the agent already holds that option"
+    }
+  }
+}
+
 // An agent that's `checking` is trying another option, and still holds its own.
 pub type Phase = exploring | seeking | settled | checking
 
@@ -209,6 +221,20 @@ fn Agent.note_explored(edit self, collided: Bool) {
 }
 
 fn Agent.new_search(self) -> Search { Search.new(@ranking(), @estimated_agents()) }
+
+// Asks a settled agent to check an option, whether or not that deserves it. The check starts with
+// the next new choice, once any run of collisions has ended. Until then a later request replaces
+// this one, and giving up the held option drops it. If it fails, nothing has changed.
+pub fn Agent.request_check(edit self, option: Size) fails RequestRefusal {
+  require option < @settings.options
+
+  if edit @state is :settled(seat) and seat.check is none {
+    if option == seat.option { fail :already_held }
+    seat.request_check(option)
+  } else {
+    fail :wrong_phase
+  }
+}
 
 pub fn Agent.phase(self) -> Phase {
   match @state {

@@ -11,6 +11,8 @@ pub type Seat {
   pub readonly rounds_until_check: Size? = none,
   // The other option that the agent is away trying. It still holds its own.
   pub readonly check: Trial? = none,
+  // The option that the caller wants checked, until that check starts.
+  pub readonly requested: Size? = none,
 }
   // A check never interrupts a run of collisions, so "in a row" means in consecutive rounds.
   claim if @check is not none { @collisions_in_a_row == 0 }
@@ -19,6 +21,12 @@ pub fn Seat.new(option: Size) -> Seat { Seat { option } }
 
 // The option that the agent is using, which during a check isn't the one that it holds.
 pub fn Seat.in_use(self) -> Size { @check?.option else @option }
+
+// Ends the wait. Like any check that's due, this one still lets a run of collisions finish.
+pub fn Seat.request_check(edit self, option: Size) {
+  @requested = option
+  @rounds_until_check = 0
+}
 
 pub fn Seat.choose(
   edit self,
@@ -32,9 +40,8 @@ pub fn Seat.choose(
   if @check is some(trial) { return trial.option }
   if @rounds_until_check == 0 and @collisions_in_a_row == 0 {
     @rounds_until_check = none
-    candidates = @worth_checking(tallies, now, settings)
-    if not candidates.is_empty() {
-      option = candidates[Int(random % u64(candidates.size))]
+    next = @requested.take() else @pick_to_check(random, tallies, now, settings)
+    if next is some(option) {
       @check = Trial.new(option)
       return option
     }
@@ -48,6 +55,13 @@ pub fn Seat.choose(
   }
 
   @option
+}
+
+fn Seat.pick_to_check(self, random: u64, tallies: [Tally], now: Size, settings: Settings) -> Size? {
+  proved require @option < tallies.size
+
+  candidates = @worth_checking(tallies, now, settings)
+  if candidates.is_empty() { none } else { candidates[Int(random % u64(candidates.size))] }
 }
 
 // The other options that look better than the held one, or that the agent can't judge.
