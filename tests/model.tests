@@ -1,7 +1,7 @@
 // A slow, plain agent, written from README.md and NOTES.md. It keeps a log of its rounds, and works
 // out the rest from that. It shares no code with the package, so that one slip can't change both.
 
-import chairs { Agent, Phase, Settings }
+import chairs { Agent, Phase, RequestRefusal, Settings }
 import random
 
 data Round { option: Size, reward: F64? }
@@ -15,6 +15,7 @@ data Model {
   search_order: List<Size> = [],
   wait: Size? = none,
   checking: Size? = none,
+  requested: Size? = none,
 }
 
 fn Model.paid(self, option: Size) -> List<F64> {
@@ -113,7 +114,21 @@ fn Model.choose(edit self, random: u64) -> Size {
   pick(@search_order.first_items(@agents() + collisions / (4 * @agents())), random)
 }
 
+fn Model.request_check(edit self, option: Size) -> RequestRefusal? {
+  if @phase() != :settled { return :wrong_phase }
+  if @held == option { return :already_held }
+  @requested = option
+  none
+}
+
 fn Model.stay_or_check(edit self, held: Size, random: u64) -> Size {
+  if @requested is some(option) and @latest_run(paid: false) == 0 {
+    @start_afresh()
+    @requested = none
+    @checking = option
+    return option
+  }
+
   if @wait is some(wait) and @log.size - @since >= wait and @latest_run(paid: false) == 0 {
     @start_afresh()
     candidates = @options().filter(option => {
@@ -147,6 +162,7 @@ fn Model.start_afresh(edit self) {
 fn Model.start_search(edit self) {
   @start_afresh()
   @held = none
+  @requested = none
   @search_order = @ranking()
 }
 
@@ -185,9 +201,23 @@ fn expect_the_same_reports(agent: Agent, model: Model, option: Size) {
   }
 }
 
+fn refusal_of(edit agent: Agent, option: Size) -> RequestRefusal? {
+  agent.request_check(option) catch refusal { return refusal }
+  none
+}
+
+// Makes any number of requests of both, in whatever phase they're in.
+fn ask_both(edit agent: Agent, edit model: Model, edit rng: random.Rng, chance: F64) {
+  while rng.chance(chance) {
+    option = rng.below(model.settings.options)
+    expect refusal_of(edit agent, option) == model.request_check(option)
+    expect agent.phase() == model.phase() and agent.held_option() == model.held
+  }
+}
+
 // The two work out a mean in different ways, and rounding could break a tie in just one of them.
 // So each option either always pays the same whole number, or is noisy and never ties.
-fn expect_the_same_life(settings: Settings, seed: Int) {
+fn expect_the_same_life(settings: Settings, seed: Int, request_chance: F64) {
   var rng = random.new(seed), agent = Agent.new(settings), model = Model { settings }
   levels = List.filled_by(settings.options, _ => F64(rng.below(3) - 1))
   spreads = List.filled_by(settings.options, _ => F64(rng.below(2) * 4))
@@ -197,10 +227,14 @@ fn expect_the_same_life(settings: Settings, seed: Int) {
     // Quiet spells let it settle and move, and busy ones unseat it and widen its search.
     if at % 25 == 0 { collision_chance = [0.0, 0.1, 0.5, 0.95][rng.below(4)] }
 
+    ask_both(edit agent, edit model, edit rng, request_chance)
     number = rng.next()
     option = agent.choose(number)
     expect option == model.choose(number)
     expect agent.phase() == model.phase()
+
+    ask_both(edit agent, edit model, edit rng, request_chance)
+    expect agent.choose(0) == option
 
     if rng.chance(collision_chance) {
       agent.observe(:collision)
@@ -242,7 +276,9 @@ test "an agent makes every choice that a plain model does" (
     stale_age: staleness.map(root => root * root),
   }
 
-  expect_the_same_life(settings, seed)
+  for request_chance in [0.0, [0.03, 0.1, 0.5][seed % 3]] {
+    expect_the_same_life(settings, seed, request_chance)
+  }
 }
 
 test "the defaults are those in README.md" {
