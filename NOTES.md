@@ -2,6 +2,7 @@
 
 ## Open questions about the spec
 - Should a request outlast the held option? An agent can give up its option before the requested check starts. For now that drops the request, since a seeker accepts none, and the news may be old by the time it settles again.
+- Should very frequent requests be held back? They keep an agent off its own option, and each starts its wait over, so a group can come unsettled or stop moving up. For now every accepted one starts as soon as it can, so rule 7 needs the caller to keep them rare.
 
 ## Rules that must always hold
 1. A collision never counts as a reward observation, and each reward counts once, for the option that earned it. A collision never changes any mean, reward count or remembered reward.
@@ -10,7 +11,7 @@
 4. An agent only ever chooses an option that exists.
 5. An agent only takes an option that it has just found free, and only trades its own for one that looks better.
 6. A report or a request that's refused changes nothing, so an earlier request still stands.
-7. Agents that are no more than the options end up on different ones, and move up when a better one is vacated. This depends on their random numbers, so it's likely and not certain. It needs `check_interval` of at least 50, `collision_limit` of at least 5, `confirm_rounds` from 3 to a fifth of `check_interval`, and `trusted_rewards` of at least 30. Moving up also needs rewards that tell the options apart. Any `window` has to be at least 50, and any `stale_age` at least 3 × `options` × `check_interval`, which with the defaults includes 100 with 2,000 on six options. Agents that forget still make a move on luck now and then. README.md says what happens beyond those limits.
+7. Agents that are no more than the options end up on different ones, and move up when a better one is vacated. This depends on their random numbers, so it's likely and not certain. It needs `check_interval` of at least 50, `collision_limit` of at least 5, `confirm_rounds` from 3 to a fifth of `check_interval`, and `trusted_rewards` of at least 30. Moving up also needs rewards that tell the options apart. Any `window` has to be at least 50, and any `stale_age` at least 3 × `options` × `check_interval`, which with the defaults includes 100 with 2,000 on six options. Requests to one agent have to average no more than one in `check_interval` rounds. Agents that forget still make a move on luck now and then. README.md says what happens beyond those limits.
 8. An agent makes progress. Exploring ends on time, a seeker takes an option once it's confirmed free, a check comes when it's due or requested, and a better option that a check confirms free is taken.
 9. The ranking has each option exactly once, in order.
 10. A mean is none exactly when its count is 0. Otherwise it's the plain mean of the option's remembered rewards apart from their own rounding, is finite, and lies between the least and the greatest of them. A forgotten reward leaves no trace, however large it was.
