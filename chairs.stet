@@ -82,6 +82,9 @@ spec fn State.fits(self, settings: Settings, chosen: Size?) -> Bool {
         and (if seat.check is some(trial) {
           trial.option < settings.options and trial.option != seat.option
         })
+        and (if seat.requested is some(option) {
+          option < settings.options and option != seat.option
+        })
         and (chosen is none or chosen == seat.in_use())
     }
   }
@@ -228,6 +231,21 @@ fn Agent.new_search(self) -> Search { Search.new(@ranking(), @estimated_agents()
 pub fn Agent.request_check(edit self, option: Size) fails RequestRefusal {
   require option < @settings.options
 
+  claim if (old self).phase() != :settled {
+    fails :wrong_phase
+  } else if (old self).held_option() == option {
+    fails :already_held
+  } else {
+    succeeds and @requested_option() == option
+  }
+
+  claim if fails { identical(self, old self) }
+
+  // Asking isn't a round, and changes no report.
+  claim identical(self, Agent { ..old self, state: @state })
+  claim @phase() == (old self).phase() and @held_option() == (old self).held_option()
+  claim @collisions_in_a_row() == (old self).collisions_in_a_row()
+
   if edit @state is :settled(seat) and seat.check is none {
     if option == seat.option { fail :already_held }
     seat.request_check(option)
@@ -352,4 +370,9 @@ pub spec fn Agent.free_rounds_on(self, option: Size) -> Int {
 // For proofs: how many more rounds on the held option until a check falls due, if that's been set.
 pub spec fn Agent.rounds_until_check(self) -> Size? {
   if @state is :settled(seat) { seat.rounds_until_check } else { none }
+}
+
+// For proofs: the option of a request whose check hasn't started.
+pub spec fn Agent.requested_option(self) -> Size? {
+  if @state is :settled(seat) { seat.requested } else { none }
 }

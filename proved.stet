@@ -1,6 +1,6 @@
-// Laws about an agent's whole life, whatever its settings, random numbers and outcomes. Each plays
-// a real agent, and keeps its own count of what happens, as an onlooker would. The package's users
-// can't import this file.
+// Laws about an agent's whole life, whatever its settings, random numbers, outcomes and requests.
+// Each plays a real agent, and keeps its own count of what happens, as an onlooker would. The
+// package's users can't import this file.
 
 must only panic explicitly
 
@@ -9,14 +9,31 @@ import ./chairs { Agent, Outcome, Phase, Settings }
 // If the outcome is refused, the next Round carries on with the same choice.
 pub data Round { random: u64, outcome: Outcome }
 
+// A request that follows a refused outcome comes in the middle of a round.
+pub type Step = round(Round) | request(Size)
+
+// Returns whether the request was accepted. One for an option that doesn't exist would panic.
+fn ask(edit agent: Agent, option: Size) -> Bool {
+  if option >= agent.settings.options { return false }
+  agent.request_check(option) catch _ { return false }
+  true
+}
+
+// Makes the step's request, or else returns its round for the caller to play.
+fn request_or_round(edit agent: Agent, step: Step) -> Round? {
+  if step is :request(option) { _ = ask(edit agent, option) }
+  if step is :round(round) { round } else { none }
+}
+
 // An option's count is the number of rounds in which it paid, so no collision is ever among them.
-pub fn counts_only_rewards(settings: Settings, rounds: [Round], watched: Size) -> Bool {
+pub fn counts_only_rewards(settings: Settings, steps: [Step], watched: Size) -> Bool {
   require watched < settings.options
 
   claim result
 
   var agent = Agent.new(settings), paid = 0
-  for round in rounds {
+  for step in steps {
+    round = request_or_round(edit agent, step) else continue
     option = agent.choose(round.random)
     agent.observe(round.outcome) catch _ { continue }
     if option == watched and round.outcome is :reward(_) { paid += 1 }
@@ -27,17 +44,18 @@ pub fn counts_only_rewards(settings: Settings, rounds: [Round], watched: Size) -
 
 // An option has a mean once it has paid, and that's between the least and the greatest of its
 // rewards.
-pub fn mean_stays_among_rewards(settings: Settings, rounds: [Round], watched: Size) -> Bool {
+pub fn mean_stays_among_rewards(settings: Settings, steps: [Step], watched: Size) -> Bool {
   require watched < settings.options
 
   claim result
 
   var agent = Agent.new(settings), has_paid = false
   var least = F64.infinity(), greatest = -F64.infinity()
-  for round in rounds {
+  for step in steps {
     invariant agent.settings == settings and not least.is_nan() and not greatest.is_nan()
     invariant every reward in agent.remembered_rewards(watched) { least <= reward <= greatest }
 
+    round = request_or_round(edit agent, step) else continue
     option = agent.choose(round.random)
     agent.observe(round.outcome) catch _ { continue }
     if option == watched and round.outcome is :reward(reward) {
@@ -56,19 +74,20 @@ pub fn mean_stays_among_rewards(settings: Settings, rounds: [Round], watched: Si
 // An option is stale exactly when it has paid, and the set number of rounds have ended since. It
 // remembers the rewards since it last paid while stale, but only as many of the latest as fit in
 // the window, and its mean is between the least and the greatest of those.
-pub fn remembers_the_right_rewards(settings: Settings, rounds: [Round], watched: Size) -> Bool {
+pub fn remembers_the_right_rewards(settings: Settings, steps: [Step], watched: Size) -> Bool {
   require watched < settings.options
 
   claim result
 
   var agent = Agent.new(settings), kept = List<F64>(), since_paid = 0, is_stale = false
-  for round in rounds {
+  for step in steps {
     invariant agent.settings == settings and identical(agent.remembered_rewards(watched), kept)
     invariant agent.is_stale(watched) == is_stale
     invariant if settings.stale_age is not none and kept.size > 0 {
       agent.rounds_since_paid(watched) == since_paid
     }
 
+    round = request_or_round(edit agent, step) else continue
     option = agent.choose(round.random)
     agent.observe(round.outcome) catch _ { continue }
     since_paid += 1
@@ -94,13 +113,14 @@ pub fn remembers_the_right_rewards(settings: Settings, rounds: [Round], watched:
 
 // An agent is left without its option exactly when it has collided there in the set number of
 // consecutive rounds.
-pub fn gives_up_at_the_limit(settings: Settings, rounds: [Round]) -> Bool {
+pub fn gives_up_at_the_limit(settings: Settings, steps: [Step]) -> Bool {
   claim result
 
   var agent = Agent.new(settings), in_a_row = 0
-  for round in rounds {
+  for step in steps {
     invariant agent.settings == settings and agent.collisions_in_a_row() == in_a_row
 
+    round = request_or_round(edit agent, step) else continue
     held = agent.held_option()
     option = agent.choose(round.random)
     agent.observe(round.outcome) catch _ { continue }
@@ -116,13 +136,14 @@ pub fn gives_up_at_the_limit(settings: Settings, rounds: [Round]) -> Bool {
 
 // An agent only comes to hold an option that has just paid it in the set number of consecutive
 // rounds, so it never takes one that a rival used in any of them.
-pub fn takes_only_free_options(settings: Settings, rounds: [Round], watched: Size) -> Bool {
+pub fn takes_only_free_options(settings: Settings, steps: [Step], watched: Size) -> Bool {
   claim result
 
   var agent = Agent.new(settings), in_a_row = 0
-  for round in rounds {
+  for step in steps {
     invariant agent.settings == settings and 0 <= agent.free_rounds_on(watched) <= in_a_row
 
+    round = request_or_round(edit agent, step) else continue
     held = agent.held_option()
     option = agent.choose(round.random)
     agent.observe(round.outcome) catch _ { continue }
@@ -136,14 +157,15 @@ pub fn takes_only_free_options(settings: Settings, rounds: [Round], watched: Siz
 }
 
 // An agent explores for exactly the set number of rounds. It then seeks, and never explores again.
-pub fn explores_for_the_set_rounds(settings: Settings, rounds: [Round]) -> Bool {
+pub fn explores_for_the_set_rounds(settings: Settings, steps: [Step]) -> Bool {
   claim result
 
   var agent = Agent.new(settings), played = 0
-  for round in rounds {
+  for step in steps {
     invariant (agent.phase() == :exploring) == (played < settings.explore_rounds)
     invariant agent.rounds_explored() == min(played, settings.explore_rounds)
 
+    round = request_or_round(edit agent, step) else continue
     _ = agent.choose(round.random)
     agent.observe(round.outcome) catch _ { continue }
     played += 1
@@ -155,14 +177,15 @@ pub fn explores_for_the_set_rounds(settings: Settings, rounds: [Round]) -> Bool 
 
 // A seeker stays with an option for as long as it pays, and settles there as soon as it has paid in
 // the set number of consecutive rounds. Until then it goes on seeking.
-pub fn takes_a_free_option(settings: Settings, rounds: [Round], watched: Size) -> Bool {
+pub fn takes_a_free_option(settings: Settings, steps: [Step], watched: Size) -> Bool {
   claim result
 
   var agent = Agent.new(settings), in_a_row = 0
-  for round in rounds {
+  for step in steps {
     invariant agent.settings == settings and 0 <= in_a_row < settings.confirm_rounds
     invariant in_a_row == if agent.phase() == :seeking { agent.free_rounds_on(watched) } else { 0 }
 
+    round = request_or_round(edit agent, step) else continue
     was_seeking = agent.phase() == :seeking
     option = agent.choose(round.random)
     if in_a_row > 0 and option != watched { return false }
@@ -208,11 +231,11 @@ fn deserves_a_check(agent: Agent, option: Size) -> Bool {
 
 // While some option deserves a check, an agent that has spent the whole interval on its own goes
 // off to check. Only a run of collisions can delay that, until the round after it ends.
-pub fn checks_when_due(settings: Settings, rounds: [Round], watched: Size) -> Bool {
+pub fn checks_when_due(settings: Settings, steps: [Step], watched: Size) -> Bool {
   claim result
 
   var agent = Agent.new(settings), waited = 0
-  for round in rounds {
+  for step in steps {
     invariant agent.settings == settings and waited >= 0
     invariant if agent.rounds_until_check() is some(left) {
       agent.phase() == :settled and left <= max(settings.check_interval - waited, 0)
@@ -224,6 +247,7 @@ pub fn checks_when_due(settings: Settings, rounds: [Round], watched: Size) -> Bo
       agent.rounds_until_check() is not none
     }
 
+    round = request_or_round(edit agent, step) else continue
     if agent.chosen is none and not deserves_a_check(agent, watched) { waited = 0 }
     is_due = agent.chosen is none
       and waited >= settings.check_interval
@@ -240,29 +264,63 @@ pub fn checks_when_due(settings: Settings, rounds: [Round], watched: Size) -> Bo
   true
 }
 
-// An agent only leaves its option for one that deserves a check, and only after at least half the
-// interval on it since it settled or last came back.
-pub fn checks_only_when_due(settings: Settings, rounds: [Round]) -> Bool {
+// An agent that has no request only leaves its option for one that deserves a check, and only after
+// at least half the interval on it since it settled or last came back. One that has a request only
+// leaves for the option that it names, which uses it up. So a request leads to one check at most.
+pub fn checks_only_when_due(settings: Settings, steps: [Step]) -> Bool {
   claim result
 
-  var agent = Agent.new(settings), waited = 0
-  for round in rounds {
-    invariant agent.settings == settings and waited >= 0
-    invariant if agent.rounds_until_check() is some(left) {
+  var agent = Agent.new(settings), waited = 0, requested: Size? = none
+  for step in steps {
+    invariant agent.settings == settings and waited >= 0 and agent.requested_option() == requested
+    invariant if requested is none and agent.rounds_until_check() is some(left) {
       agent.phase() == :settled and 2 * (waited + left) >= settings.check_interval
     }
 
+    if step is :request(named) and ask(edit agent, named) { requested = named }
+    :round(round) = step else continue
     was_home = agent.phase() == :settled
     option = agent.choose(round.random)
     is_home = agent.held_option() == option
     if was_home and not is_home {
-      if 2 * waited < settings.check_interval or not deserves_a_check(agent, option) {
+      if requested.take() is some(named) {
+        if option != named { return false }
+      } else if 2 * waited < settings.check_interval or not deserves_a_check(agent, option) {
         return false
       }
     }
 
     agent.observe(round.outcome) catch _ { continue }
     waited = if is_home { waited + 1 } else { 0 }
+    if agent.held_option() is none { requested = none }
+  }
+
+  true
+}
+
+// The latest accepted request has its check start with the next new choice, whatever the option
+// deserves. Only a run of collisions can delay that, and only giving up the held option prevents
+// it.
+pub fn checks_when_requested(settings: Settings, steps: [Step]) -> Bool {
+  claim result
+
+  var agent = Agent.new(settings), requested: Size? = none
+  for step in steps {
+    invariant agent.requested_option() == requested
+
+    if step is :request(named) and ask(edit agent, named) { requested = named }
+    :round(round) = step else continue
+    held = agent.held_option()
+    can_start = agent.chosen is none and agent.collisions_in_a_row() == 0
+    option = agent.choose(round.random)
+    if can_start and requested.take() is some(named) {
+      if option != named or agent.phase() != :checking or agent.held_option() != held {
+        return false
+      }
+    }
+
+    agent.observe(round.outcome) catch _ { continue }
+    if agent.held_option() is none { requested = none }
   }
 
   true
@@ -271,14 +329,15 @@ pub fn checks_only_when_due(settings: Settings, rounds: [Round]) -> Bool {
 // A check stays with its option for as long as that pays and looks better, and after the set number
 // of such rounds the agent moves there. Any other round ends the check with the agent back on its
 // own, so it's never away for longer than that.
-pub fn moves_to_a_better_vacancy(settings: Settings, rounds: [Round], watched: Size) -> Bool {
+pub fn moves_to_a_better_vacancy(settings: Settings, steps: [Step], watched: Size) -> Bool {
   claim result
 
   var agent = Agent.new(settings), in_a_row = 0
-  for round in rounds {
+  for step in steps {
     invariant agent.settings == settings and 0 <= in_a_row < settings.confirm_rounds
     invariant in_a_row == if agent.phase() == :checking { agent.free_rounds_on(watched) } else { 0 }
 
+    round = request_or_round(edit agent, step) else continue
     held = agent.held_option()
     option = agent.choose(round.random)
     if in_a_row > 0 and option != watched { return false }

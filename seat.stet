@@ -16,6 +16,8 @@ pub type Seat {
 }
   // A check never interrupts a run of collisions, so "in a row" means in consecutive rounds.
   claim if @check is not none { @collisions_in_a_row == 0 }
+  // A request stays due until its check starts, and no longer.
+  claim if @requested is not none { @rounds_until_check == 0 and @check is none }
 
 pub fn Seat.new(option: Size) -> Seat { Seat { option } }
 
@@ -24,6 +26,8 @@ pub fn Seat.in_use(self) -> Size { @check?.option else @option }
 
 // Ends the wait. Like any check that's due, this one still lets a run of collisions finish.
 pub fn Seat.request_check(edit self, option: Size) {
+  proved require @check is none
+
   @requested = option
   @rounds_until_check = 0
 }
