@@ -29,6 +29,7 @@ The package reads no clock and draws no random numbers. Give each agent a source
 |-|-|
 | `choose(random)` | Returns this round's option, counting from 0. Until `observe`, calling again returns the same one. |
 | `observe(outcome)` | Ends the round with `:reward(x)`, for any finite x, or `:collision`. It fails if nothing was chosen or x isn't finite. |
+| `request_check(option)` | Asks a settled agent to check an option as soon as it can. See "Checking an option on request". |
 | `phase()` | One of the four phases below. |
 | `held_option()` | The option that the agent has settled on, or none. |
 | `estimated_agents()` | How many agents there seem to be, including this one. It's fixed once exploring ends. |
@@ -42,7 +43,7 @@ The package reads no clock and draws no random numbers. Give each agent a source
 1. **`:exploring`**: it chooses at random, to learn the rewards and the collision rate.
 2. **`:seeking`**: it tries the best options at random, until one is free.
 3. **`:settled`**: it stays on its option. Enough collisions in a row send it back to seeking.
-4. **`:checking`**: now and then it tries an option that might be better, and moves if that's better and vacant. Otherwise it goes back to its own.
+4. **`:checking`**: now and then it tries an option that might be better, or one that you request, and moves if that's better and vacant. Otherwise it goes back to its own.
 
 | Setting | Default | Meaning |
 |-|-|-|
@@ -57,7 +58,31 @@ The package reads no clock and draws no random numbers. Give each agent a source
 
 Each that's set is at least 1, and `check_interval` is at least 2.
 
-Agents may join and leave at any time. They need to share rounds, and to be no more than the options. Unless it's told to forget, an agent's means cover its whole life, so it's slow to notice that an option has got better or worse, and it doesn't check one that looks worse after `trusted_rewards` rewards. Checks never stop, and with the defaults they make about 2 or 3 rounds in 100 collide. Rarely, an agent takes an option whose holder is away on a check, and then they collide there until one or both give it up and search again.
+Agents may join and leave at any time. They need to share rounds, and to be no more than the options. Unless it's told to forget, an agent's means cover its whole life, so it's slow to notice that an option has got better or worse, and after `trusted_rewards` rewards it only checks one that looks worse on request. Checks never stop, and with the defaults they make about 2 or 3 rounds in 100 collide. Rarely, an agent takes an option whose holder is away on a check, and then they collide there until one or both give it up and search again.
+
+## Checking an option on request
+If you hear that an option has been freed, point the agent at it:
+
+```stet
+fn on_quiet(edit agent: Agent, channel: Size) {
+  agent.request_check(channel) catch refusal {
+    match refusal {
+      :wrong_phase => Log.line("it's exploring, seeking or already checking, so ask again later")
+      :already_held => Log.line("it already holds channel {channel}")
+    }
+  }
+}
+```
+
+The check starts with the next new choice, without the rest of the wait, and whether or not the option deserves one. If the agent is in a run of collisions on its own option, it starts in the round after the next reward. From there it's an ordinary check, and a new wait follows it.
+
+- Asking isn't a round, and changes no report. A round whose option has been chosen keeps it.
+- A request is used up when its check starts. Until then, a later one that's accepted replaces it, and it's dropped if the agent gives up its option.
+- A refusal is a `RequestRefusal`, and changes nothing. The phase is tested first. Asking for an option that doesn't exist panics, in any phase.
+
+**Agents who start checking the same option in the same round will collide, and each then goes back to its own.** The same happens if one starts while another is still checking it. So when several hear the same news, ask each after a random delay of its own. Say that the best placed of ten agents on 40 options leaves, and each option that's vacated is requested of the agents to whom it looks better. The group typically moves up in about 30 rounds with delays of up to 20 rounds, but in about 350 with no delays, and 460 with no requests.
+
+Ask when there's news, and not in every round. A check takes the agent off its own option and starts its wait over, so one that's asked more often than it waits makes no checks of its own.
 
 ## Following options that get better or worse
 Let the agent forget, with either setting or both:
@@ -106,6 +131,7 @@ Agents end up on different options, and move up to better vacancies, with the de
 | `trusted_rewards` at 30 or more | A few unlucky rewards can hide a better option for good. |
 | `window` unset, or at 50 or more | Agents move on luck. At 3, three agents are on the three best options in only 5 to 7 rounds of 10. |
 | `stale_age` unset, or at 3 × `options` × `check_interval` or more, which is 1,800 here | Agents judge by a few rewards, and move on luck. At 100, three agents are on the three best options in about 6 rounds of 10. |
+| Requests to an agent at one in `check_interval` rounds or fewer, on average | They crowd out its own checks, and then unseat holders. With one for a random option in every 5 rounds, about 5 rounds in 100 are unsettled, and with one in every 2 it's about 67. |
 
 Even in those ranges, it's a matter of chance:
 - Agents that forget stay on different options even with short memories: on six options, under 1 round in 1,000 is unsettled. But they never stop moving on luck altogether. With the advised values, such as a window of 100 with a stale age of 2,000, they're on the very best of the six in about 9 rounds of 10 or more. Among many close options, they keep trading good ones for others that are nearly as good.
@@ -116,7 +142,7 @@ Even in those ranges, it's a matter of chance:
 - A group that has grown a lot is slow to settle again, since the first agents don't count the later ones. On 100 options, 50 agents who are joined by 50 more take about 10,000 rounds after exploring, where 100 who start together take about 150.
 
 ## What's proved
-These hold for one agent, for all settings, random numbers and outcomes. The claims about its whole life are in proved.stet.
+These hold for one agent, for all settings, random numbers, outcomes and requests. The claims about its whole life are in proved.stet.
 
 **What it reports**
 - A collision changes no option's reward count, mean or remembered rewards. A reward adds one to the count of the option that was chosen, and leaves all three alone for the others.
@@ -131,13 +157,16 @@ These hold for one agent, for all settings, random numbers and outcomes. The cla
 - It only chooses options that exist.
 - Once settled, it's left without an option exactly when it has collided on its own in `collision_limit` consecutive rounds. No earlier collision moves it.
 - It only takes an option that has just paid it in `confirm_rounds` consecutive rounds. It only trades its own for one whose reported mean is higher.
-- It only checks an option that *deserves* it, by having a higher mean than its own, being stale, or remembering fewer than `trusted_rewards` rewards and less than a full window. It first spends at least half of `check_interval` rounds on its own, after settling or after its last check.
+- Without a request, it only checks an option that *deserves* it, by having a higher mean than its own, being stale, or remembering fewer than `trusted_rewards` rewards and less than a full window. It first spends at least half of `check_interval` rounds on its own, after settling or after its last check.
+- A request leads to one check at most, and only of the option that it named. One that's been replaced or dropped leads to none.
+- `request_check` fails with `:wrong_phase` exactly when the phase isn't `:settled`, and otherwise with `:already_held` exactly when it names the held option. It then changes nothing. Even when it's accepted, it changes no report, nor the round's choice.
 - `observe` fails exactly when nothing was chosen or the reward isn't finite, and then changes nothing.
 
 **That it makes progress**
 - It explores for exactly `explore_rounds` rounds, choosing the random number modulo the number of options. It then seeks, and never explores again.
 - A seeker stays with an option while that pays, and settles there as soon as it has paid in `confirm_rounds` consecutive rounds.
-- While some option deserves a check, a settled agent starts one after at most `check_interval` rounds on its own option. If it's then in a run of collisions, it starts in the round after the next reward, unless it has given up its option.
+- While some option deserves a check, a settled agent starts some check after at most `check_interval` rounds on its own option. If it's then in a run of collisions, it starts in the round after the next reward, unless it has given up its option.
+- The latest accepted request has its check start with the first new choice that isn't in a run of collisions, unless the agent has given up its option by then.
 - A check stays with its option while that pays and has the higher mean, and the agent moves there after `confirm_rounds` such rounds. Any other round ends the check, and the agent keeps its own option.
 
 The proofs rely on what the standard library says of its lists and sorting.
@@ -146,7 +175,7 @@ The proofs rely on what the standard library says of its lists and sorting.
 - The means' accuracy with a window, over many rewards or for huge ones, and how close the estimated number of agents is.
 - The time that a window takes, in test/cost.stet. Its memory was measured by hand.
 - What forgetting gains and costs. tests/changes.tests repeats the table's rows for six options and three of those for 40, with fewer runs. The rest were measured once.
-- Which option a seeker tries, when it leaves one after a collision, how its search widens, which of the deserving options is checked, and how the waits vary. tests/model.tests compares every choice with that of a plain model.
-- Everything about groups: that agents settle on different options and on the best ones, and move up when one leaves. The tests simulate groups from fixed seeds, on 1 to 200 options, with tied, negative and extreme rewards, latecomers, departures, wrong estimates and too many agents. tests/limits.tests tries settings at the edges of the ranges above and beyond them, and draws settings from within them for groups of up to 42.
+- Which option a seeker tries, when it leaves one after a collision, how its search widens, which of the deserving options is checked, and how the waits vary. tests/model.tests compares every choice with that of a plain model, with and without requests.
+- Everything about groups: that agents settle on different options and on the best ones, and move up when one leaves. The tests simulate groups from fixed seeds, on 1 to 200 options, with tied, negative and extreme rewards, latecomers, departures, wrong estimates and too many agents. tests/limits.tests tries settings at the edges of the ranges above and beyond them, and draws settings from within them for groups of up to 42. tests/vacancies.tests has groups that get requests, and repeats most of the figures for those roughly, with fewer runs.
 
-Checked at run time: that each setting is at least its minimum, that an option which you ask about exists, and that no count passes 2^56.
+Checked at run time: that each setting is at least its minimum, that an option which you ask about or request exists, and that no count passes 2^56.
