@@ -142,32 +142,37 @@ Even in those ranges, it's a matter of chance:
 - A group that has grown a lot is slow to settle again, since the first agents don't count the later ones. On 100 options, 50 agents who are joined by 50 more take about 10,000 rounds after exploring, where 100 who start together take about 150.
 
 ## What's proved
-These hold for one agent, for all settings, random numbers, outcomes and requests. The claims about its whole life are in proved.stet.
+These hold for one agent, for all settings, random numbers, outcomes and requests. Nothing is proved about groups, not even that agents end up on different options. The claims about an agent's whole life are in proved.stet.
+
+An option *pays* whenever it gives a reward, even one of 0 or less. Options are compared by their reported means, so rounding can break a tie.
 
 **What it reports**
-- A collision changes no option's reward count, mean or remembered rewards. A reward adds one to the count of the option that was chosen, and leaves all three alone for the others.
-- An option is stale exactly when it has paid, and `stale_age` more rounds have ended since. It remembers the rewards from the last one that it paid while stale, or from its first, but at most the latest `window` of them. So once it has paid, it remembers at least one, and never more than the window or its count.
-- A mean is none exactly when its count is 0. Otherwise it's finite, and between the least and the greatest of the option's remembered rewards.
+- A collision changes no option's reward count, mean or remembered rewards. A reward adds one to the count of the option that was chosen, and changes none of those for any other option.
+- An option is stale exactly when it has paid, and at least `stale_age` rounds have ended since its latest reward.
+- An option remembers all of its rewards, with two exceptions. A `window` keeps only that many of the latest, and a reward on a stale option replaces all the earlier ones. So an option that has paid always remembers at least one.
+- A mean is none exactly when the option has never paid. Otherwise it's finite, and between the least and the greatest of the option's remembered rewards.
 - With a window, a mean is worked out from the remembered rewards and from no others, and at most a window of them is stored. That the formula gives their plain mean is only tested.
-- With no window, a reward on a stale option becomes its mean. Any other changes the mean by the right amount apart from rounding, if neither is over 1e50 in size. How rounding adds up over many rewards is only tested.
-- The ranking has each option exactly once, in the order given above.
-- The estimated number of agents is a whole number from one to the number of options. It's one if no round of exploring collided, and the number of options if they all did. It doesn't change after exploring.
+- With no window, each reward moves the mean by the right amount apart from rounding, if the reward and the mean are at most 1e50 in size. How rounding adds up over many rewards is only tested.
+- The ranking has each option exactly once: first any that have never paid, and then the rest from the highest mean down. Ties are in order of number.
+- The estimated number of agents is a whole number from one to the number of options. It's one if no round of exploring collided, and the number of options if they all did. It doesn't change after exploring. How close it is to the true number is only tested.
 
 **The rules that it keeps**
 - It only chooses options that exist.
-- Once settled, it's left without an option exactly when it has collided on its own in `collision_limit` consecutive rounds. No earlier collision moves it.
-- It only takes an option that has just paid it in `confirm_rounds` consecutive rounds. It only trades its own for one whose reported mean is higher.
-- Without a request, it only checks an option that *deserves* it, by having a higher mean than its own, being stale, or remembering fewer than `trusted_rewards` rewards and less than a full window. It first spends at least half of `check_interval` rounds on its own, after settling or after its last check.
+- Once settled, it goes back to seeking exactly when it has collided on the held option in `collision_limit` consecutive rounds. No earlier collision moves it.
+- It only takes an option that has just paid it in `confirm_rounds` consecutive rounds. It only trades the held option for one with a higher mean.
+- Without a request, it only checks an option that *deserves* it. That's one which has a higher mean than the held option, or is stale, or remembers too few rewards: fewer than `trusted_rewards`, and not a full window.
+- Before a check that wasn't requested, it spends at least half of `check_interval` rounds on the held option, counting from when it settled or its last check ended.
 - A request leads to one check at most, and only of the option that it named. One that's been replaced or dropped leads to none.
-- `request_check` fails with `:wrong_phase` exactly when the phase isn't `:settled`, and otherwise with `:already_held` exactly when it names the held option. It then changes nothing. Even when it's accepted, it changes no report, nor the round's choice.
+- For an option that exists, `request_check` fails with `:wrong_phase` exactly when the phase isn't `:settled`, and otherwise with `:already_held` exactly when it names the held option. A refused request changes nothing. An accepted one changes no report, nor an option that's already been chosen.
 - `observe` fails exactly when nothing was chosen or the reward isn't finite, and then changes nothing.
 
 **That it makes progress**
 - It explores for exactly `explore_rounds` rounds, choosing the random number modulo the number of options. It then seeks, and never explores again.
 - A seeker stays with an option while that pays, and settles there as soon as it has paid in `confirm_rounds` consecutive rounds.
-- While some option deserves a check, a settled agent starts some check after at most `check_interval` rounds on its own option. If it's then in a run of collisions, it starts in the round after the next reward, unless it has given up its option.
-- The latest accepted request has its check start with the first new choice that isn't in a run of collisions, unless the agent has given up its option by then.
-- A check stays with its option while that pays and has the higher mean, and the agent moves there after `confirm_rounds` such rounds. Any other round ends the check, and the agent keeps its own option.
+- If an option goes on deserving a check, a check falls due after at most `check_interval` rounds on the held option. It may go to another option, so it isn't proved that any given one gets its turn.
+- An accepted request makes its check due at once, in place of any other.
+- A check that's due starts with the next new choice. In a run of collisions, it starts in the round after the next reward, unless the agent has given up its option by then.
+- A check stays with its option while that pays and has a higher mean than the held one, and the agent moves there after `confirm_rounds` such rounds. Any other round ends the check, and the agent keeps the option that it held.
 
 The proofs rely on what the standard library says of its lists and sorting.
 
