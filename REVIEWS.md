@@ -35,3 +35,39 @@ These are outside what's promised, or are known limits, but each could hurt a us
 - 375,000 random calls on 1,500 agents, with every report compared to a separate model that uses exact fractions. They had up to 300 options, windows and stale ages from 1 to 2^56, calls out of order, and requests in every phase. Rewards were tied, huge, tiny, negative zero or not finite. Means were off by at most 5 units in the last place of the largest remembered reward.
 - Groups of 30 to 100 at the edges of the advised settings, with and without forgetting, and groups asked for random options. All stayed settled.
 - One agent on a million options: 5.1 million rounds took 2.5 s, or 12 s with a window and a stale age.
+
+## 2027-01-09, second review, at 1832e94
+Two more bugs, neither of which needs a request. Both appear in a large group when one option is better than the rest, and the rest are exactly tied, as with one fast queue among many equal ones. The code hasn't changed since the review above, so its two bugs are still open.
+
+In both, one option always pays 2, and every other always pays 1. The agents start together, explore for 200 rounds for each option, and play 20,000 more. The figures are for the next 100,000 rounds, in 10 runs with their own seeds. Settings that aren't named have their defaults. Two separately written callers agreed on both bugs.
+
+### Bugs
+**3. With the default settings, a group on tied options never comes to rest.**
+- Input: 100 agents on 100 options. Nobody joins or leaves.
+- Right answer: each keeps an option of its own, by rule 7. README.md says that options too close to tell apart are shared out, and that with the defaults a group is unsettled "now and then" at 1,000 agents. If the tied options pay 1.001, 1.002 and so on instead, at most 0.2 rounds in 100 are unsettled.
+- What it did: 90 to 92 rounds in 100 were unsettled, in every run. Holders gave up an option about 1,100 times a run. Nobody held the best option in 57 to 60 rounds of 100, and it paid someone in only 30.
+- Other sizes: unsettled rounds in 100 were 0.2 for 30 agents on 30 options, 7 for 50 on 50, 49 for 100 on 200, and 100 for 200 on 200. With two best options, 100 agents on 100 had 24. With `check_interval: 50` and `collision_limit: 5`, 30 on 30 had 57, where README.md says under 1.
+
+**4. With a longer confirmation, nobody takes the best option, and an agent can be left with none.**
+- Input: 50 agents on 50 options, with `confirm_rounds: 20`, which rule 7 allows.
+- Right answer: all 50 settle, one of them on the best option. With the ties broken as above, they were settled in every round of every run.
+- What it did: in all 10 runs, the best option had no holder and the group was unsettled in every one of the 100,000 rounds. The other caller saw that in 8 runs, and nearly that in the other two.
+- Other sizes: 50 agents on 200 options all settled, but left the best option vacant throughout, in all 10 runs. It was vacant in 63 rounds of 100 for 30 on 30, and in 72 for 50 on 50 with `confirm_rounds: 10`.
+
+Neither appeared with `trusted_rewards: 1_000_000`, or with the advised `stale_age` once that many rounds had passed. Bug 3 also went away with a little noise in the tied rewards.
+
+### For the owner to decide
+- **With a window alone, bad luck is for good, even with no outage.** Take one agent with `window: 100`, on two options. One always pays 1, and the other pays 10 with a chance of 0.2, so it's twice as good. In 100 runs of 100 the agent left the better one, typically after 29,000 rounds, and never tried it again in a million. If it pays 2 with a chance of 0.6, that took about 2,700 rounds. With no window or one of 1,000, every run ended on the better option. Adding `stale_age: 2000` made that 95 and 65 runs. README.md advises a larger window for noisy rewards, so I haven't called this a bug, but rule 7 reads as if 50 were enough.
+- **A window alone can also stop a group from moving up.** Three agents were on six options that pay 1 to 6. Every option then paid half as much again, and later the best was vacated. With `window: 100`, nobody had taken it after 100,000 rounds, in 20 runs of 20. With no window, or with a stale age too, someone always had.
+- **A source of its own isn't enough, if its low bits are poor.** Four agents on eight options each had their own seed for a plain 64-bit linear congruential generator. In 52 runs of 100 they weren't on different options 20,000 rounds after exploring, and the first always estimated 1 or 8 agents. With a random float scaled up to 64 bits, none of 100 runs settled. The comment on `choose` asks for uniform numbers, but README.md doesn't.
+- **An agent stays on an option that an outsider often uses.** One that pays 1.1 but collides in 3 rounds of 10 was held in over 99 rounds of 100, though free ones paid 1. That follows from rule 1, but the agent earns nearly a quarter less than it could, and README.md doesn't mention it.
+- **Rare, large rewards get overlooked.** With the advised exploring and no forgetting, an option that pays 100 with a chance of 0.02 lost to one that always pays 1 in 26 runs of 100, after a million rounds.
+
+### What I tried that held
+- Groups of 100 with distinct rewards, with four equal tiers of tied options, and with five best options. Full groups of 300 and 1,000 with distinct means were unsettled in 0.1 and 2 rounds of 100.
+- Groups whose halves have different settings, `confirm_rounds` of up to 1,000, and groups of 100 and 200 that hardly explore.
+- Replacing every agent twice over, one at a time, in groups of 3 to 30. They ended on the best options.
+- Groups that forget, for 3 to 6 million rounds on options like those in README.md's table. Their scores didn't decay.
+- README.md's figures that were only measured once: the "No change" column for 50 agents on 200 options, within 0.1, and a window's memory, at 40 to 44 bytes a reward.
+- The estimate in large groups that start together. It was within 2% for 50 to 500 agents.
+- `stet release` on a copy of the package, which passed. Development and optimized builds gave the same answers in three small trials.
