@@ -173,6 +173,16 @@ test "a requested check can come straight after settling, or after another check
   expect_a_new_wait(edit agent)
 }
 
+test "an agent that's asked in every round is back on its own option in every other one" {
+  var agent = after_round(7)
+  for _ in 0..200 {
+    agent.request_check(2)
+    expect play(edit agent, :collision) == 2
+    agent.request_check(2)
+    stay_home(edit agent, 1)
+  }
+}
+
 test "each refusal says why" {
   expect "{RequestRefusal.wrong_phase}" == "the agent is exploring, seeking or already checking"
   expect "{RequestRefusal.already_held}" == "the agent already holds that option"

@@ -104,6 +104,39 @@ test "a stray request in each check interval leaves a group settled, and it stil
   expect world.is_at_its_best()
 }
 
+// Some agents on six options that pay 1 or 0, long after exploring.
+fn group_on_six(count: Size, seed: Int) -> World {
+  var world = World.new([0.45, 0.8, 0.1, 0.95, 0.25, 0.62], seed)
+  world.join(count, world.advised())
+  _ = world.run(1200 + 20_000)
+  world
+}
+
+test "an agent that's asked for a neighbor's option in every round leaves the group settled" {
+  var unsettled = 0.0
+  for seed in 0..20 {
+    var world = group_on_six(3, seed)
+    option = world.agents[1].held_option() else panic("the group has settled")
+    for _ in 0..10_000 {
+      ask(edit world.agents[0], option)
+      unsettled += world.run_and_watch(1)
+    }
+  }
+
+  expect unsettled / 200_000.0 < 0.01
+}
+
+test "six agents mostly stay settled, however often they get stray requests" {
+  (gap, limit) = each((5, 0.01), (1, 0.1))
+  var total = 0.0
+  for seed in 0..20 {
+    var world = group_on_six(6, seed)
+    total += run_with_stray_requests(edit world, 10_000, gap)
+  }
+
+  expect total / 20.0 < limit
+}
+
 test "requests in every other round keep a group from resting" {
   var world = settled_group(6, 6, each(0..3))
   expect run_with_stray_requests(edit world, 5000, gap: 2) > 0.3
