@@ -326,6 +326,28 @@ pub fn checks_when_requested(settings: Settings, steps: [Step]) -> Bool {
   true
 }
 
+// However it's asked, an agent spends the round after a check on its own option, unless the check
+// moved it. So it never goes on holding an option that it has left for longer than a confirmation.
+pub fn comes_back_between_checks(settings: Settings, steps: [Step]) -> Bool {
+  claim result
+
+  var agent = Agent.new(settings), rounds_away = 0
+  for step in steps {
+    round = request_or_round(edit agent, step) else continue
+    held = agent.held_option()
+    check_has_ended = rounds_away > 0 and agent.phase() != :checking
+    option = agent.choose(round.random)
+    if check_has_ended and held != option { return false }
+    agent.observe(round.outcome) catch _ { continue }
+
+    was_away = held is not none and held != option and agent.held_option() != option
+    rounds_away = if was_away { rounds_away + 1 } else { 0 }
+    if rounds_away > settings.confirm_rounds { return false }
+  }
+
+  true
+}
+
 // A check stays with its option for as long as that pays and looks better, and after the set number
 // of such rounds the agent moves there. Any other round ends the check with the agent back on its
 // own, so it's never away for longer than that.
