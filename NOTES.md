@@ -1,8 +1,7 @@
 # Notes
 
 ## Open questions about the spec
-- Should a request outlast the held option? An agent can give up its option before the requested check starts. For now that drops the request, since a seeker accepts none, and the news may be old by the time it settles again.
-- Should very frequent requests be held back? They keep an agent off its own option, and each starts its wait over, so a group can come unsettled or stop moving up. For now every accepted one starts as soon as it can, so rule 7 needs the caller to keep them rare.
+None.
 
 ## Rules that must always hold
 1. A collision never counts as a reward observation, and each reward counts once, for the option that earned it. A collision never changes any mean, reward count or remembered reward.
@@ -11,13 +10,14 @@
 4. An agent only ever chooses an option that exists.
 5. An agent only takes an option that it has just found free, and only trades its own for one that looks better.
 6. A report or a request that's refused changes nothing, so an earlier request still stands.
-7. Agents that are no more than the options end up on different ones, and move up when a better one is vacated. This depends on their random numbers, so it's likely and not certain. It needs `check_interval` of at least 50, `collision_limit` of at least 5, `confirm_rounds` from 3 to a fifth of `check_interval`, and `trusted_rewards` of at least 30. Moving up also needs rewards that tell the options apart. Any `window` has to be at least 50, and any `stale_age` at least 3 × `options` × `check_interval`, which with the defaults includes 100 with 2,000 on six options. Requests to one agent have to average no more than one in `check_interval` rounds. Agents that forget still make a move on luck now and then. README.md says what happens beyond those limits.
+7. Agents that are no more than the options end up on different ones, and move up when a better one is vacated. This depends on their random numbers, so it's likely and not certain. It needs `check_interval` of at least 50, `collision_limit` of at least 5, `confirm_rounds` from 3 to a fifth of `check_interval`, and `trusted_rewards` of at least 30. Moving up also needs rewards that tell the options apart. Any `window` has to be at least 50, and any `stale_age` at least 3 × `options` × `check_interval`, which with the defaults includes 100 with 2,000 on six options. Requests for random options, however frequent, leave six agents settled in over 9 rounds of 10. Moving up needs requests to one agent to average no more than one in `check_interval` rounds. Agents that forget still make a move on luck now and then. README.md says what happens beyond those limits.
 8. An agent makes progress. Exploring ends on time, a seeker takes an option once it's confirmed free, a check comes when it's due or requested, and a better option that a check confirms free is taken.
 9. The ranking has each option exactly once, in order.
 10. A mean is none exactly when its count is 0. Otherwise it's the plain mean of the option's remembered rewards apart from their own rounding, is finite, and lies between the least and the greatest of them. A forgotten reward leaves no trace, however large it was.
 11. An option that has paid always remembers at least one reward, and never more than the window or its reward count.
 12. An agent never stores more than a window of rewards for each option, and stores no list of them without a window. A huge window costs nothing until rewards fill it, and a million rounds with a window of 1,000 take seconds at most.
 13. One request leads to one check at most, and only of the option that it named.
+14. However often it's asked, an agent is back on the option that it holds between any two checks, unless the first one moved it.
 
 ## Other rules
 - With a `window` of W, an option remembers at most its latest W rewards. The ranking, searches, checks and moves go by their mean. The reward count covers the agent's whole life.
@@ -27,6 +27,7 @@
 - A search starts among as many of the best options as the estimated number of agents. It takes in the next best after every four collisions for each estimated agent, so an estimate that's too low only costs time.
 - A seeker leaves an option at its first collision there, unless that option has paid it three rounds in a row. It then has a *foothold*, and stays until it settles or collides three times in a row. Any collision starts the confirmation over. This only arises if `confirm_rounds` is above 3.
 - A request makes a check of the named option due at once, whether or not the option deserves one. Asking isn't a round, changes no report, and leaves a chosen option as it is. The check is then an ordinary one, and a new wait follows it.
+- After a check that doesn't move it, an agent spends a round on its own option before it starts another. A request that's made meanwhile is accepted, and waits.
 - A request stands until its check starts, a later one that's accepted replaces it, or the agent gives up its option.
 - A request for an option that doesn't exist panics, in any phase. Any other is refused if the agent is exploring, seeking or checking, and otherwise if it names the held option.
 - A check that wasn't requested goes to one option, picked at random from those that look better than the held one, are stale, or remember fewer than `trusted_rewards` rewards. If the window is below that number, a full window is enough. If there's none, the agent stays where it is, and starts a new wait.

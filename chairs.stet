@@ -226,8 +226,9 @@ fn Agent.note_explored(edit self, collided: Bool) {
 fn Agent.new_search(self) -> Search { Search.new(@ranking(), @estimated_agents()) }
 
 // Asks a settled agent to check an option, whether or not that deserves it. The check starts with
-// the next new choice, once any run of collisions has ended. Until then a later request replaces
-// this one, and giving up the held option drops it. If it fails, nothing has changed.
+// the next new choice, once any run of collisions has ended and the agent has been back on its own
+// option since its last check. Until then a later request replaces this one, and giving up the held
+// option drops it. If it fails, nothing has changed.
 pub fn Agent.request_check(edit self, option: Size) fails RequestRefusal {
   require option < @settings.options
 
@@ -375,4 +376,12 @@ pub spec fn Agent.rounds_until_check(self) -> Size? {
 // For proofs: the option of a request whose check hasn't started.
 pub spec fn Agent.requested_option(self) -> Size? {
   if @state is :settled(seat) { seat.requested } else { none }
+}
+
+// For proofs: whether the latest round ended a check that didn't move the agent.
+pub spec fn Agent.is_just_back(self) -> Bool { @state is :settled(seat) and seat.is_just_back }
+
+// For proofs: the option that the agent is away checking.
+pub spec fn Agent.checked_option(self) -> Size? {
+  if @state is :settled(seat) { seat.check?.option } else { none }
 }

@@ -243,6 +243,7 @@ pub fn checks_when_due(settings: Settings, steps: [Step], watched: Size) -> Bool
       waited == 0
     }
 
+    invariant if agent.is_just_back() { waited == 0 }
     invariant if agent.chosen is not none and agent.phase() == :settled {
       agent.rounds_until_check() is not none
     }
@@ -299,27 +300,29 @@ pub fn checks_only_when_due(settings: Settings, steps: [Step]) -> Bool {
 }
 
 // The latest accepted request has its check start with the next new choice, whatever the option
-// deserves. Only a run of collisions can delay that, and only giving up the held option prevents
-// it.
+// deserves. Only a run of collisions or the round back from a check can delay that, and only giving
+// up the held option prevents it.
 pub fn checks_when_requested(settings: Settings, steps: [Step]) -> Bool {
   claim result
 
-  var agent = Agent.new(settings), requested: Size? = none
+  var agent = Agent.new(settings), requested: Size? = none, was_away = false
   for step in steps {
     invariant agent.requested_option() == requested
+    invariant if agent.is_just_back() { was_away }
 
     if step is :request(named) and ask(edit agent, named) { requested = named }
     :round(round) = step else continue
     held = agent.held_option()
-    can_start = agent.chosen is none and agent.collisions_in_a_row() == 0
+    can_start = agent.chosen is none and agent.collisions_in_a_row() == 0 and not was_away
     option = agent.choose(round.random)
-    if can_start and requested.take() is some(named) {
+    if (can_start or held != option) and requested.take() is some(named) {
       if option != named or agent.phase() != :checking or agent.held_option() != held {
         return false
       }
     }
 
     agent.observe(round.outcome) catch _ { continue }
+    was_away = agent.held_option() != option
     if agent.held_option() is none { requested = none }
   }
 
@@ -333,6 +336,13 @@ pub fn comes_back_between_checks(settings: Settings, steps: [Step]) -> Bool {
 
   var agent = Agent.new(settings), rounds_away = 0
   for step in steps {
+    invariant agent.settings == settings and rounds_away >= 0
+    invariant if agent.checked_option() is some(option) {
+      rounds_away == agent.free_rounds_on(option) < settings.confirm_rounds
+    } else {
+      (rounds_away > 0) == agent.is_just_back()
+    }
+
     round = request_or_round(edit agent, step) else continue
     held = agent.held_option()
     check_has_ended = rounds_away > 0 and agent.phase() != :checking

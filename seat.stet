@@ -13,9 +13,10 @@ pub type Seat {
   pub readonly check: Trial? = none,
   // The option that the caller wants checked, until that check starts.
   pub readonly requested: Size? = none,
+  // Whether the latest round ended a check that didn't move the agent.
+  pub readonly is_just_back: Bool = false,
 }
-  // A check never interrupts a run of collisions, so "in a row" means in consecutive rounds.
-  claim if @check is not none { @collisions_in_a_row == 0 }
+  claim if @check is not none { @can_leave() }
   // A request stays due until its check starts, and no longer.
   claim if @requested is not none { @rounds_until_check == 0 and @check is none }
 
@@ -24,7 +25,11 @@ pub fn Seat.new(option: Size) -> Seat { Seat { option } }
 // The option that the agent is using, which during a check isn't the one that it holds.
 pub fn Seat.in_use(self) -> Size { @check?.option else @option }
 
-// Ends the wait. Like any check that's due, this one still lets a run of collisions finish.
+// A check never interrupts a run of collisions, so "in a row" means in consecutive rounds. Nor does
+// it come straight after another, or the agent might never learn that its option has been taken.
+fn Seat.can_leave(self) -> Bool { @collisions_in_a_row == 0 and not @is_just_back }
+
+// Ends the wait. Like any check that's due, this one still only starts once the agent can leave.
 pub fn Seat.request_check(edit self, option: Size) {
   proved require @check is none
 
@@ -42,7 +47,7 @@ pub fn Seat.choose(
   proved require @option < tallies.size
 
   if @check is some(trial) { return trial.option }
-  if @rounds_until_check == 0 and @collisions_in_a_row == 0 {
+  if @rounds_until_check == 0 and @can_leave() {
     @rounds_until_check = none
     next = @requested.take() else @pick_to_check(random, tallies, now, settings)
     if next is some(option) {
@@ -96,7 +101,7 @@ fn is_in_doubt(tally: Tally, now: Size, settings: Settings) -> Bool {
 // Returns false if this is the collision at which the agent has to give up its option.
 pub fn Seat.survive_collision(edit self, settings: Settings) -> Bool {
   if @check is not none {
-    @check = none
+    @come_back()
     return true
   }
 
@@ -114,7 +119,7 @@ pub fn Seat.note_reward(edit self, tallies: [Tally], settings: Settings) {
   if edit @check is some(trial) {
     if not tallies[trial.option].beats(tallies[@option]) {
       // Going back at once leaves a rival less time to mistake the held option for a free one.
-      @check = none
+      @come_back()
     } else if trial.note_reward(settings.confirm_rounds) {
       self = Seat.new(trial.option)
     }
@@ -123,6 +128,13 @@ pub fn Seat.note_reward(edit self, tallies: [Tally], settings: Settings) {
   }
 }
 
+fn Seat.come_back(edit self) {
+  @check = none
+  @is_just_back = true
+}
+
+// Ends a round on the held option.
 fn Seat.count_down(edit self) {
+  @is_just_back = false
   if @rounds_until_check is some(rounds) and rounds > 0 { @rounds_until_check = rounds - 1 }
 }

@@ -122,7 +122,8 @@ fn Model.request_check(edit self, option: Size) -> RequestRefusal? {
 }
 
 fn Model.stay_or_check(edit self, held: Size, random: u64) -> Size {
-  if @requested is some(option) and @latest_run(paid: false) == 0 {
+  was_home = @log[@log.size - 1].option == held
+  if @requested is some(option) and was_home and @latest_run(paid: false) == 0 {
     @start_afresh()
     @requested = none
     @checking = option

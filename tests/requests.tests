@@ -163,11 +163,24 @@ test "a request takes the place of a check that's due" {
   expect_a_new_wait(edit agent)
 }
 
-test "a requested check can come straight after settling, or after another check" {
+test "a requested check can come straight after settling, or after a move" {
   var agent = after_round(6)
+  agent.request_check(2)
+  for _ in 7..=9 { expect play(edit agent, :reward(9.0)) == 2 }
+  agent.request_check(1)
+  expect agent.held_option() == 2 and agent.choose(0) == 1
+}
+
+test "after any check that doesn't move it, the agent spends a round on its own option" {
+  is_requested = each(false, true)
+  var agent = after_round(if is_requested { 6 } else { 106 })
+  if is_requested { agent.request_check(1) }
+  outcome = each(Outcome.collision, :reward(1.0))
+  expect play(edit agent, outcome) == 1
   for option in [2, 2, 1] {
     agent.request_check(option)
-    expect play(edit agent, :collision) == option
+    stay_home(edit agent, 1)
+    expect play(edit agent, outcome) == option
   }
 
   expect_a_new_wait(edit agent)

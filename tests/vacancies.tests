@@ -137,9 +137,9 @@ test "six agents mostly stay settled, however often they get stray requests" {
   expect total / 20.0 < limit
 }
 
-test "requests in every other round keep a group from resting" {
+test "requests in every other round let a group rest" {
   var world = settled_group(6, 6, each(0..3))
-  expect run_with_stray_requests(edit world, 5000, gap: 2) > 0.3
+  expect run_with_stray_requests(edit world, 5000, gap: 2) < 0.05
 }
 
 test "an agent that's asked before each wait is over makes no checks of its own" {
