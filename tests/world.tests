@@ -9,6 +9,8 @@ pub type Noise = one_or_zero | spread(F64)
 pub data World {
   means: List<F64>,
   noise: Noise,
+  // How much more each agent gets from the option that has its own number.
+  favorite_bonus: F64 = 0.0,
   agents: List<Agent> = [],
   rng: random.Rng,
   // All the rewards so far.
@@ -48,7 +50,7 @@ pub fn World.run(edit self, rounds: Size) -> F64 {
         collisions += 1
         @agents[at].observe(:collision)
       } else {
-        reward = @draw_reward(option)
+        reward = @draw_reward(option) + if option == at { @favorite_bonus } else { 0.0 }
         @earned += reward
         @agents[at].observe(:reward(reward))
       }
@@ -69,7 +71,19 @@ pub fn World.run_and_score(edit self, rounds: Size) -> F64 {
 pub fn World.held(self) -> List<Size> { @agents.filter_map(agent => agent.held_option()).sorted() }
 
 // Whether each agent holds an option that no other does.
-pub fn World.is_shared_out(self) -> Bool { Set.of(@held()).size == @agents.size }
+pub fn World.is_shared_out(self) -> Bool {
+  var is_taken = List.filled(@means.size, false)
+  for agent in @agents {
+    option = agent.held_option() else return false
+    if replace(edit is_taken[option], true) { return false }
+  }
+
+  true
+}
+
+pub fn World.has_holder(self, option: Size) -> Bool {
+  @agents.any(agent => agent.held_option() == option)
+}
 
 // Whether they do, and no vacant option is truly better than one that's held.
 pub fn World.is_at_its_best(self) -> Bool {
