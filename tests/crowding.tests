@@ -1,6 +1,7 @@
 // Large groups in which every agent wants the same option. The best option is always the last.
 
 import chairs { Settings }
+import ./limits { Margins, UpTo20 }
 import ./world { World }
 
 // The last few options always pay 2, and the rest always pay 1.
@@ -53,4 +54,30 @@ test "it also does if each agent has a favorite of its own among the other optio
 test "with a long confirmation, someone still takes the option that all want" {
   set_time_limit(120s)
   expect_to_rest(50, Settings { ..advised(each(50, 200)), confirm_rounds: 20 })
+}
+
+type Large = Int where 12 <= it <= 60
+type Few = Int where 1 <= it <= 4
+
+data Crowd { count: Large, spare_options: UpTo20, better: Few, has_favorites: Bool, seed: u32 }
+
+fn Crowd.explored(self, margins: Margins) -> World {
+  var world = tied_world(@count + @spare_options, @seed, @better)
+  if @has_favorites { world.favorite_bonus = 0.5 }
+  settings = margins.settings(world)
+  world.join(@count, settings)
+  _ = world.run(settings.explore_rounds)
+  world
+}
+
+// The seed is drawn too, so the limits are far beyond what an unlucky run needs.
+test "with any advised settings, a crowd that wants the same few options rests, and takes them" (
+  margins: Margins,
+  crowd: Crowd,
+) {
+  var world = crowd.explored(margins)
+  expect world.reaches(now => now.is_shared_out() and now.has_best_taken(), 20_000)
+  expect world.run_and_watch(10_000) < 0.1
+  world.agents.retain(agent => agent.held_option() != world.means.size - 1)
+  expect world.reaches(now => now.has_best_taken(), 20_000)
 }

@@ -53,18 +53,18 @@ test "at the edges of the advised settings, agents stay on different options and
   expect runs_that_move_up(settings, 50 * check_interval, out_of: 10) == 10
 }
 
-type UpTo20 = Int where 0 <= it <= 20
-type UpTo80 = Int where 0 <= it <= 80
+pub type UpTo20 = Int where 0 <= it <= 20
+pub type UpTo80 = Int where 0 <= it <= 80
 
 // Each of these is how far a setting is above the least that README.md advises.
-data Margins {
+pub data Margins {
   confirm_rounds: UpTo80,
   collision_limit: UpTo20,
   check_interval: UpTo80,
   trusted_rewards: UpTo80,
 }
 
-fn Margins.settings(self, world: World) -> Settings {
+pub fn Margins.settings(self, world: World) -> Settings {
   confirm_rounds = 3 + @confirm_rounds
   Settings {
     ..world.advised(),
