@@ -11,13 +11,15 @@ None.
 5. An agent only takes an option that it has just found free, and only trades its own for one that looks better.
 6. A report or a request that's refused changes nothing, so an earlier request still stands.
 7. Agents that are no more than the options end up on different ones, and move up when a better one is vacated. This depends on their random numbers, so it's likely and not certain. It needs `check_interval` of at least 50, `collision_limit` of at least 5, `confirm_rounds` from 3 to a fifth of `check_interval`, and `trusted_rewards` of at least 30. Moving up also needs rewards that tell the options apart. Any `window` has to be at least 50, and any `stale_age` at least 3 × `options` × `check_interval`, which with the defaults includes 100 with 2,000 on six options. Requests for random options, however frequent, leave six agents settled in over 9 rounds of 10. Moving up needs requests to one agent to average no more than one in `check_interval` rounds. Agents that forget still make a move on luck now and then. README.md says what happens beyond those limits.
-8. An agent makes progress. Exploring ends on time, a seeker takes an option once it's confirmed free, a check comes when it's due or requested, and a better option that a check confirms free is taken.
+8. An agent makes progress. Exploring ends on time, a seeker takes an option once it's confirmed free, a check that's due or requested comes within the longest wait that README.md gives, and a better option that a check confirms free is taken.
 9. The ranking has each option exactly once, in order.
 10. A mean is none exactly when its count is 0. Otherwise it's the plain mean of the option's remembered rewards apart from their own rounding, is finite, and lies between the least and the greatest of them. A forgotten reward leaves no trace, however large it was.
 11. An option that has paid always remembers at least one reward, and never more than the window or its reward count.
 12. An agent never stores more than a window of rewards for each option, and stores no list of them without a window. A huge window costs nothing until rewards fill it, and a million rounds with a window of 1,000 take seconds at most.
 13. One request leads to one check at most, and only of the option that it named.
 14. However often it's asked, an agent is back on the option that it holds between any two checks, unless the first one moved it.
+15. With the advised settings, a large group comes to rest and takes its best option, even when all of its agents want the same one. Like rule 7, this is likely and not certain.
+16. An agent with the default `confirm_rounds` and `check_interval`, which estimates ten agents or fewer, delays no check for the sake of a crowd.
 
 ## Other rules
 - With a `window` of W, an option remembers at most its latest W rewards. The ranking, searches, checks and moves go by their mean. The reward count covers the agent's whole life.
@@ -30,6 +32,8 @@ None.
 - After a check that doesn't move it, an agent spends a round on its own option before it starts another. A request that's made meanwhile is accepted, and waits.
 - A request stands until its check starts, a later one that's accepted replaces it, or the agent gives up its option.
 - A request for an option that doesn't exist panics, in any phase. Any other is refused if the agent is exploring, seeking or checking, and otherwise if it names the held option.
+- A delay is drawn evenly from 1 to its limit, with the random number of the first new choice at which its check is due, and counts rounds on the held option. The option of an agent's own check is picked when the delay is over.
+- The delay of an agent's own check goes on through any request, and isn't drawn again after a requested check. Moving or giving up the held option drops it.
 - A check that wasn't requested goes to one option, picked at random from those that look better than the held one, are stale, or remember fewer than `trusted_rewards` rewards. If the window is below that number, a full window is enough. If there's none, the agent stays where it is, and starts a new wait.
 - A collision during a check ends the check, and doesn't count towards `collision_limit`. A check that falls due during a run of collisions waits for the next reward. So does a requested one, since leaving would break the run that rule 3 counts.
 - A check goes on only while the option's mean, with the check's own rewards, is strictly higher than the held one's. After `confirm_rounds` such rounds, the agent moves.

@@ -210,7 +210,7 @@ fn Agent.note_reward(edit self, option: Size) {
   match edit @state {
     :exploring => @note_explored(collided: false)
     :seeking(search) => if search.note_reward(@settings.confirm_rounds) {
-      @state = :settled(Seat.new(option))
+      @state = :settled(Seat.new(option, crowd.longest_delay(@estimated_agents(), @settings)))
     }
     :settled(seat) => seat.note_reward(@tallies, @settings)
   }

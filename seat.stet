@@ -6,9 +6,15 @@ import ./trial { Trial }
 
 pub type Seat {
   pub readonly option: Size,
+  // The most rounds by which a check that's due is delayed, to keep out of the way of rivals'
+  // checks.
+  pub readonly longest_delay: Size,
   pub readonly collisions_in_a_row: Size = 0,
   // This is none until the next round on the held option, whose random number decides it.
   pub readonly rounds_until_check: Size? = none,
+  // What's left of the delay of the agent's own next check, once that has fallen due. It outlasts a
+  // requested check, or even rare requests could keep starting it over.
+  pub readonly own_delay: Size? = none,
   // The other option that the agent is away trying. It still holds its own.
   pub readonly check: Trial? = none,
   // The option that the caller wants checked, until that check starts.
@@ -20,7 +26,7 @@ pub type Seat {
   // A request stays due until its check starts, and no longer.
   claim if @requested is not none { @rounds_until_check == 0 and @check is none }
 
-pub fn Seat.new(option: Size) -> Seat { Seat { option } }
+pub fn Seat.new(option: Size, longest_delay: Size) -> Seat { Seat { option, longest_delay } }
 
 // The option that the agent is using, which during a check isn't the one that it holds.
 pub fn Seat.in_use(self) -> Size { @check?.option else @option }
@@ -47,9 +53,13 @@ pub fn Seat.choose(
   proved require @option < tallies.size
 
   if @check is some(trial) { return trial.option }
-  if @rounds_until_check == 0 and @can_leave() {
-    @rounds_until_check = none
-    next = @requested.take() else @pick_to_check(random, tallies, now, settings)
+  if @rounds_until_check == 0 {
+    next = if @requested is none {
+      @take_own_turn(random, tallies, now, settings)
+    } else {
+      @take_request()
+    }
+
     if next is some(option) {
       @check = Trial.new(option)
       return option
@@ -66,11 +76,45 @@ pub fn Seat.choose(
   @option
 }
 
-fn Seat.pick_to_check(self, random: u64, tallies: [Tally], now: Size, settings: Settings) -> Size? {
+// Returns the requested option, if its check can start now.
+fn Seat.take_request(edit self) -> Size? {
+  if not @can_leave() { return none }
+  @rounds_until_check = none
+  @requested.take()
+}
+
+// Once the wait is over, returns an option that's worth checking, if a check can start now.
+fn Seat.take_own_turn(
+  edit self,
+  random: u64,
+  tallies: [Tally],
+  now: Size,
+  settings: Settings,
+) -> Size? {
   proved require @option < tallies.size
 
+  // Finding the candidates reads every tally, so it isn't done in each round of a delay.
+  if @own_delay is not none and not @can_leave_after(@own_delay) { return none }
   candidates = @worth_checking(tallies, now, settings)
+  if @own_delay is none {
+    // Checks that are shared among several options crowd each of them less, and the wait has
+    // already spread them over an interval.
+    share = if candidates.is_empty() { 0 } else { @longest_delay / candidates.size }
+    @own_delay = draw_delay(random, max(share - settings.check_interval, 0))
+  }
+
+  if not @can_leave_after(@own_delay) { return none }
+  @own_delay = none
+  @rounds_until_check = none
   if candidates.is_empty() { none } else { candidates[Int(random % u64(candidates.size))] }
+}
+
+fn Seat.can_leave_after(self, delay: Size?) -> Bool { delay == 0 and @can_leave() }
+
+// A delay that takes a random number lasts at least a round, so that the same number doesn't also
+// pick the option to check.
+fn draw_delay(random: u64, longest: Size) -> Size {
+  if longest == 0 { 0 } else { 1 + Int(random % u64(longest)) }
 }
 
 // The other options that look better than the held one, or that the agent can't judge.
@@ -121,7 +165,7 @@ pub fn Seat.note_reward(edit self, tallies: [Tally], settings: Settings) {
       // Going back at once leaves a rival less time to mistake the held option for a free one.
       @come_back()
     } else if trial.note_reward(settings.confirm_rounds) {
-      self = Seat.new(trial.option)
+      self = Seat.new(trial.option, @longest_delay)
     }
   } else {
     @count_down()
@@ -136,5 +180,10 @@ fn Seat.come_back(edit self) {
 // Ends a round on the held option.
 fn Seat.count_down(edit self) {
   @is_just_back = false
-  if @rounds_until_check is some(rounds) and rounds > 0 { @rounds_until_check = rounds - 1 }
+  tick(edit @rounds_until_check)
+  tick(edit @own_delay)
+}
+
+fn tick(edit left: Size?) {
+  if left is some(rounds) and rounds > 0 { left = rounds - 1 }
 }

@@ -14,8 +14,8 @@ pub data Settings {
   confirm_rounds: Positive = 3,
   // A settled agent gives up its option after this many collisions in a row.
   collision_limit: Positive = 8,
-  // A settled agent checks for a better vacancy after at most this many rounds on its own option,
-  // and at least half as many.
+  // A settled agent's check for a better vacancy falls due after at most this many rounds on its
+  // own option, and at least half as many. In a crowd, the check may then be delayed.
   check_interval: Interval = 100,
   // An option that remembers fewer rewards than this is worth checking, however poor they were,
   // unless they fill the window.

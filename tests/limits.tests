@@ -136,12 +136,12 @@ test "a large group settles even if confirming takes many rounds" {
   expect world.held().size == 30 and world.is_shared_out()
 }
 
-test "frequent checks keep unseating agents, and make half of all rounds collide" {
+test "frequent checks seldom unseat agents, but make a sixth of all choices collide" {
   settings = Settings { ..advised, check_interval: 2 }
-  expect 0.07 < unsettled_share(settings) < 0.12
+  expect unsettled_share(settings) < 0.001
 
   var world = full_house(settings, 0)
-  expect 0.45 < world.run(5000) < 0.55
+  expect 0.14 < world.run(5000) < 0.19
 }
 
 test "with a low collision limit, other agents' checks unseat an agent" {
@@ -153,8 +153,9 @@ test "with one confirming round, agents take options whose holders are away on a
   expect 0.003 < unsettled_share(Settings { ..advised, confirm_rounds: 1 }) < 0.015
 }
 
-test "when confirming outlasts the wait between checks, agents keep each other from moving up" {
-  expect runs_that_move_up(Settings { ..advised, confirm_rounds: 300 }, 5000, out_of: 100) <= 20
+test "when confirming outlasts the wait between checks, agents are slow to move up" {
+  runs = runs_that_move_up(Settings { ..advised, confirm_rounds: 300 }, 5000, out_of: 100)
+  expect 75 <= runs <= 90
 }
 
 // In how many of twenty runs a lone agent that hardly explores ends up on the better option.

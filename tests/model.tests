@@ -6,6 +6,9 @@ import random
 
 data Round { option: Size, reward: F64? }
 
+// Some rounds to spend on the held option, from a place in the log.
+data Delay { since: Size, rounds: Size }
+
 data Model {
   settings: Settings,
   log: List<Round> = [],
@@ -14,6 +17,7 @@ data Model {
   since: Size = 0,
   search_order: List<Size> = [],
   wait: Size? = none,
+  own_delay: Delay? = none,
   checking: Size? = none,
   requested: Size? = none,
 }
@@ -121,6 +125,21 @@ fn Model.request_check(edit self, option: Size) -> RequestRefusal? {
   none
 }
 
+fn Model.longest_delay(self) -> Int {
+  is_crowded = @agents() > 10 or @settings.confirm_rounds > 3 or @settings.check_interval < 100
+  per_rival = max(3 * @settings.confirm_rounds, 600 / @settings.collision_limit.pow(2))
+  if is_crowded { (@agents() - 1) * per_rival } else { 0 }
+}
+
+fn Model.new_delay(self, longest: Int, random: u64) -> Delay {
+  rounds = if longest < 1 { 0 } else { pick(List.filled_by(longest, less => less + 1), random) }
+  Delay { since: @log.size, rounds }
+}
+
+fn Model.is_over(self, delay: Delay) -> Bool {
+  @log[delay.since..].count(round => round.option == @held) >= delay.rounds
+}
+
 fn Model.stay_or_check(edit self, held: Size, random: u64) -> Size {
   was_home = @log[@log.size - 1].option == held
   if @requested is some(option) and was_home and @latest_run(paid: false) == 0 {
@@ -130,18 +149,24 @@ fn Model.stay_or_check(edit self, held: Size, random: u64) -> Size {
     return option
   }
 
-  if @wait is some(wait) and @log.size - @since >= wait and @latest_run(paid: false) == 0 {
-    @start_afresh()
+  if @requested is none and @wait is some(wait) and @log.size - @since >= wait {
     candidates = @options().filter(option => {
       remembered = @remembered(option).size
       is_unproven = remembered < @settings.trusted_rewards and @settings.window != remembered
       option != held and (is_unproven or @is_stale(option) or @looks_better(option, held))
     })
 
-    if not candidates.is_empty() {
-      option = pick(candidates, random)
-      @checking = option
-      return option
+    longest = if candidates.is_empty() { 0 } else { @longest_delay() / candidates.size }
+    delay = @own_delay else @new_delay(longest - @settings.check_interval, random)
+    @own_delay = delay
+    if @is_over(delay) and @latest_run(paid: false) == 0 {
+      @start_afresh()
+      @own_delay = none
+      if not candidates.is_empty() {
+        option = pick(candidates, random)
+        @checking = option
+        return option
+      }
     }
   }
 
@@ -170,6 +195,7 @@ fn Model.start_search(edit self) {
 fn Model.settle(edit self, option: Size) {
   @start_afresh()
   @held = option
+  @own_delay = none
 }
 
 fn Model.observe(edit self, round: Round) {

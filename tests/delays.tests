@@ -1,0 +1,79 @@
+// How long one agent delays its checks, for the crowd that it has counted.
+
+import chairs { Agent, Settings }
+
+// Plays a round that pays. Each option pays less than the one before.
+fn pay(edit agent: Agent, random: u64) {
+  option = agent.choose(random)
+  agent.observe(:reward(-F64(option)))
+}
+
+fn collide(edit agent: Agent, random: u64) {
+  _ = agent.choose(random)
+  agent.observe(:collision)
+}
+
+fn settings_for(agents: Size) -> Settings {
+  Settings { options: agents, explore_rounds: 1000 * agents, trusted_rewards: 1 }
+}
+
+// An agent that has counted one agent for each option, and has just settled on option `better`. So
+// that many options deserve a check.
+fn settled(settings: Settings, better: Size = 1) -> Agent {
+  var agent = Agent.new(settings)
+  for option in 0..settings.options { pay(edit agent, u64(option)) }
+  while agent.phase() == :exploring { collide(edit agent, 0) }
+  while agent.phase() == :seeking { pay(edit agent, u64(better)) }
+  expect agent.estimated_agents() == settings.options and agent.held_option() == better
+  agent
+}
+
+// Plays rounds that pay on the held option until a check starts, and returns how many there were.
+fn rounds_until_check(edit agent: Agent, random: u64) -> Size {
+  var rounds = 0
+  while agent.choose(random) == agent.held_option() {
+    pay(edit agent, random)
+    rounds += 1
+  }
+
+  rounds
+}
+
+// The longest that the agent stays for a check of its own, whichever number draws the delay.
+fn longest_own_wait(agent: Agent) -> Size {
+  // The number 0 draws a wait of the whole interval.
+  var due = copy agent
+  for _ in 0..agent.settings.check_interval { pay(edit due, 0) }
+
+  var longest = 0
+  for random in 0..1000 {
+    var delayed = copy due
+    longest = max(longest, rounds_until_check(edit delayed, u64(random)))
+  }
+
+  agent.settings.check_interval + longest
+}
+
+test "the longest wait for an agent's own check grows with the crowd, as README.md says" {
+  (agents, confirm_rounds, collision_limit, check_interval, longest) = each(
+    (10, 3, 8, 100, 100),
+    (10, 3, 1, 100, 100),
+    (10, 3, 5, 99, 216),
+    (10, 4, 8, 100, 108),
+    (11, 3, 8, 100, 100),
+    (11, 3, 5, 100, 240),
+    (50, 3, 8, 100, 441),
+    (50, 3, 50, 100, 441),
+    (50, 3, 8, 500, 500),
+    (30, 3, 5, 50, 696),
+    (12, 20, 8, 100, 660),
+  )
+
+  settings = Settings { ..settings_for(agents), confirm_rounds, collision_limit, check_interval }
+  expect longest_own_wait(settled(settings)) == longest
+}
+
+test "the more options deserve a check, the less it's delayed" {
+  (better, longest) = each((2, 220), (4, 110), (5, 100), (49, 100))
+  expect longest_own_wait(settled(settings_for(50), better)) == longest
+}
