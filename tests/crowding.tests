@@ -2,7 +2,7 @@
 
 import chairs { Settings }
 import ./limits { Margins, UpTo20 }
-import ./world { World }
+import ./world { World, ask }
 
 // The last few options always pay 2, and the rest always pay 1.
 fn tied_world(options: Size, seed: Int, better: Size = 1) -> World {
@@ -10,7 +10,11 @@ fn tied_world(options: Size, seed: Int, better: Size = 1) -> World {
   World.new(means, seed, :spread(0.0))
 }
 
-fn World.has_best_taken(self) -> Bool { @has_holder(@means.size - 1) }
+fn World.best_holder(self) -> Size? {
+  @agents.find_where(agent => agent.held_option() == @means.size - 1)
+}
+
+fn World.has_best_taken(self) -> Bool { @best_holder() is not none }
 
 // The agents start together, explore, and play 20,000 more rounds.
 fn World.start(edit self, count: Size, settings: Settings) {
@@ -56,6 +60,98 @@ test "with a long confirmation, someone still takes the option that all want" {
   expect_to_rest(50, Settings { ..advised(each(50, 200)), confirm_rounds: 20 })
 }
 
+// Fifty agents on 200 options, of which each pays 1 more than the one before, on average.
+fn fifty_on_a_ladder(seed: Int, confirm_rounds: Size = 3) -> World {
+  var world = World.new(List.filled_by(200, option => F64(option)), seed, :spread(1.0))
+  world.start(50, Settings { ..advised(200), confirm_rounds })
+  world
+}
+
+// For each agent, a round of its own below `period`.
+fn World.draw_turns(edit self, period: Size) -> List<Int> {
+  List.filled_by(@agents.size, _ => @rng.below(period))
+}
+
+// Asks the agents whose turn it is to check the best option.
+fn World.ask_for_best(edit self, turns: [Int], round: Int) {
+  for at, turn in turns {
+    if turn == round { ask(edit @agents[at], @means.size - 1) }
+  }
+}
+
+// Whether the best option's holder keeps it, when each agent is asked for it within some rounds.
+fn World.survives_late_news(edit self, within: Size, rounds: Size) -> Bool {
+  holder = @best_holder() else panic("the best option is held")
+  turns = @draw_turns(within)
+  for round in 0..rounds {
+    @ask_for_best(turns, round)
+    _ = @run(1)
+    if @agents[holder].held_option() != @means.size - 1 { return false }
+  }
+
+  true
+}
+
+// How long the best option stays vacant once its holder leaves, up to 20,000 rounds. With a
+// `period`, each agent is asked for it once in every so many.
+fn World.rounds_to_refill(edit self, period: Size?) -> Int {
+  _ = @agents.remove(@best_holder() else panic("the best option is held"))
+  turns = if period is some(rounds) { @draw_turns(rounds) } else { [] }
+  for round in 0..20_000 {
+    if @has_best_taken() { return round }
+    if period is some(rounds) { @ask_for_best(turns, round % rounds) }
+    _ = @run(1)
+  }
+
+  20_000
+}
+
+test "late news of a vacancy seldom unseats the option's holder" {
+  set_time_limit(300s)
+  var kept = 0
+  for seed in 0..100 {
+    var world = fifty_on_a_ladder(seed)
+    if world.survives_late_news(within: 20, rounds: 1020) { kept += 1 }
+  }
+
+  expect kept >= 95
+}
+
+test "in a large group, a requested check starts within 500 rounds, even if it's asked for again" {
+  var world = fifty_on_a_ladder(each(0..10))
+  asks_again = each(false, true)
+  worst = world.agents.find_min_by(agent => agent.held_option() else 0) else panic("there are some")
+  expect world.reaches(now => now.agents[worst].phase() == :settled, 3)
+  world.agents[worst].request_check(199)
+
+  var rounds = 1
+  while world.agents[worst].choose(world.rng.next()) != 199 {
+    _ = world.run(1)
+    if asks_again { world.agents[worst].request_check(199) }
+    rounds += 1
+    expect rounds <= 500
+  }
+
+  expect world.agents[worst].phase() == :checking
+}
+
+test "a vacancy that every agent keeps being asked for is taken, despite a long confirmation" {
+  var world = fifty_on_a_ladder(each(0..10), confirm_rounds: 20)
+  expect world.rounds_to_refill(period: 100) <= 2000
+}
+
+test "with no requests, a large group still takes a vacancy soon" {
+  set_time_limit(120s)
+  (confirm_rounds, median) = each((3, 100), (20, 300))
+  var rounds = List<Int>()
+  for seed in 0..40 {
+    var world = fifty_on_a_ladder(seed, confirm_rounds)
+    rounds.push(world.rounds_to_refill(period: none))
+  }
+
+  expect rounds.sorted()[20] <= median and rounds.all(taken => taken <= 2000)
+}
+
 type Large = Int where 12 <= it <= 60
 type Few = Int where 1 <= it <= 4
 
@@ -78,6 +174,6 @@ test "with any advised settings, a crowd that wants the same few options rests, 
   var world = crowd.explored(margins)
   expect world.reaches(now => now.is_shared_out() and now.has_best_taken(), 20_000)
   expect world.run_and_watch(10_000) < 0.1
-  world.agents.retain(agent => agent.held_option() != world.means.size - 1)
-  expect world.reaches(now => now.has_best_taken(), 20_000)
+  expect world.reaches(now => now.has_best_taken(), 5000)
+  expect world.rounds_to_refill(period: none) < 20_000
 }

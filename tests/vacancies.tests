@@ -1,7 +1,7 @@
 // Groups whose agents are asked to check options. The seeds are fixed.
 
 import chairs { Agent }
-import ./world { World }
+import ./world { World, ask }
 
 // Each option pays 1 more than the one before, on average.
 fn settled_group(count: Size, options: Size, seed: Int) -> World {
@@ -9,11 +9,6 @@ fn settled_group(count: Size, options: Size, seed: Int) -> World {
   world.join(count, world.advised())
   expect world.reaches(now => now.is_at_its_best(), 30_000)
   world
-}
-
-// A busy agent misses the news.
-fn ask(edit agent: Agent, option: Size) {
-  agent.request_check(option) catch _ {}
 }
 
 fn is_at_rest(world: World) -> Bool {

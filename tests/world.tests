@@ -81,10 +81,6 @@ pub fn World.is_shared_out(self) -> Bool {
   true
 }
 
-pub fn World.has_holder(self, option: Size) -> Bool {
-  @agents.any(agent => agent.held_option() == option)
-}
-
 // Whether they do, and no vacant option is truly better than one that's held.
 pub fn World.is_at_its_best(self) -> Bool {
   held_means = @held().map(option => @means[option]).sorted()
@@ -116,4 +112,9 @@ pub fn World.reaches(edit self, goal: fn(World) -> Bool, rounds: Size) -> Bool {
   }
 
   goal(self)
+}
+
+// A busy agent misses the news.
+pub fn ask(edit agent: Agent, option: Size) {
+  agent.request_check(option) catch _ {}
 }
