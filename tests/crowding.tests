@@ -177,3 +177,23 @@ test "with any advised settings, a crowd that wants the same few options rests, 
   expect world.reaches(now => now.has_best_taken(), 5000)
   expect world.rounds_to_refill(period: none) < 20_000
 }
+
+type Period = Int where 1 <= it <= 200
+
+test "a crowd also rests and takes the best option if all are asked for it, however often" (
+  margins: Margins,
+  crowd: Crowd,
+  period: Period,
+) {
+  var world = crowd.explored(margins), unsettled = 0.0
+  expect world.reaches(now => now.is_shared_out() and now.has_best_taken(), 20_000)
+  turns = world.draw_turns(period)
+  for round in 0..10_000 {
+    world.ask_for_best(turns, round % period)
+    unsettled += world.run_and_watch(1)
+  }
+
+  expect unsettled < 1000.0
+  expect world.reaches(now => now.has_best_taken(), 5000)
+  expect world.rounds_to_refill(period) < 20_000
+}
