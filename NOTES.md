@@ -18,8 +18,9 @@ None.
 12. An agent never stores more than a window of rewards for each option, and stores no list of them without a window. A huge window costs nothing until rewards fill it, and a million rounds with a window of 1,000 take seconds at most.
 13. One request leads to one check at most, and only of the option that it named.
 14. However often it's asked, an agent is back on the option that it holds between any two checks, unless the first one moved it.
-15. With the advised settings, a large group comes to rest and takes its best option, even when all of its agents want the same one. Like rule 7, this is likely and not certain.
+15. With the advised settings, a large group comes to rest and takes its best option, even when all of its agents want the same one, or are all asked for it. Like rule 7, this is likely and not certain.
 16. An agent with the default `confirm_rounds` and `check_interval`, which estimates ten agents or fewer, delays no check for the sake of a crowd.
+17. Asking again never puts a check off.
 
 ## Other rules
 - With a `window` of W, an option remembers at most its latest W rewards. The ranking, searches, checks and moves go by their mean. The reward count covers the agent's whole life.
@@ -28,9 +29,9 @@ None.
 - Forgetting never takes an agent back to exploring, or changes its estimate of the agents.
 - A search starts among as many of the best options as the estimated number of agents. It takes in the next best after every four collisions for each estimated agent, so an estimate that's too low only costs time.
 - A seeker leaves an option at its first collision there, unless that option has paid it three rounds in a row. It then has a *foothold*, and stays until it settles or collides three times in a row. Any collision starts the confirmation over. This only arises if `confirm_rounds` is above 3.
-- A request makes a check of the named option due at once, whether or not the option deserves one. Asking isn't a round, changes no report, and leaves a chosen option as it is. The check is then an ordinary one, and a new wait follows it.
+- A request makes a check of the named option due at once, whether or not the option deserves one. Asking isn't a round, changes no report, and leaves a chosen option as it is. After any delay, the check is an ordinary one, and a new wait follows it.
 - After a check that doesn't move it, an agent spends a round on its own option before it starts another. A request that's made meanwhile is accepted, and waits.
-- A request stands until its check starts, a later one that's accepted replaces it, or the agent gives up its option.
+- A request stands until its check starts, a later one that's accepted replaces it, or the agent gives up its option. One that replaces another keeps what's left of its delay. While a request stands, the agent makes no check of its own.
 - A request for an option that doesn't exist panics, in any phase. Any other is refused if the agent is exploring, seeking or checking, and otherwise if it names the held option.
 - A delay is drawn evenly from 1 to its limit, with the random number of the first new choice at which its check is due, and counts rounds on the held option. The option of an agent's own check is picked when the delay is over.
 - The delay of an agent's own check goes on through any request, and isn't drawn again after a requested check. Moving or giving up the held option drops it.

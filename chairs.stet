@@ -226,9 +226,10 @@ fn Agent.note_explored(edit self, collided: Bool) {
 fn Agent.new_search(self) -> Search { Search.new(@ranking(), @estimated_agents()) }
 
 // Asks a settled agent to check an option, whether or not that deserves it. The check starts with
-// the next new choice, once any run of collisions has ended and the agent has been back on its own
-// option since its last check. Until then a later request replaces this one, and giving up the held
-// option drops it. If it fails, nothing has changed.
+// the next new choice, or in a crowd after a random delay. It also waits for any run of collisions
+// to end, and for a round on the held option after another check. Until then a later request
+// replaces this one without putting it off, and giving up the held option drops it. If it fails,
+// nothing has changed.
 pub fn Agent.request_check(edit self, option: Size) fails RequestRefusal {
   require option < @settings.options
 

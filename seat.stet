@@ -19,12 +19,15 @@ pub type Seat {
   pub readonly check: Trial? = none,
   // The option that the caller wants checked, until that check starts.
   pub readonly requested: Size? = none,
+  // What's left of that check's delay. The first new choice after the request draws it.
+  pub readonly request_delay: Size? = none,
   // Whether the latest round ended a check that didn't move the agent.
   pub readonly is_just_back: Bool = false,
 }
   claim if @check is not none { @can_leave() }
   // A request stays due until its check starts, and no longer.
   claim if @requested is not none { @rounds_until_check == 0 and @check is none }
+  claim if @requested is none { @request_delay is none }
 
 pub fn Seat.new(option: Size, longest_delay: Size) -> Seat { Seat { option, longest_delay } }
 
@@ -35,7 +38,8 @@ pub fn Seat.in_use(self) -> Size { @check?.option else @option }
 // it come straight after another, or the agent might never learn that its option has been taken.
 fn Seat.can_leave(self) -> Bool { @collisions_in_a_row == 0 and not @is_just_back }
 
-// Ends the wait. Like any check that's due, this one still only starts once the agent can leave.
+// Ends the wait. A request that replaces another keeps its delay, so that asking again never puts a
+// check off.
 pub fn Seat.request_check(edit self, option: Size) {
   proved require @check is none
 
@@ -57,7 +61,7 @@ pub fn Seat.choose(
     next = if @requested is none {
       @take_own_turn(random, tallies, now, settings)
     } else {
-      @take_request()
+      @take_request(random)
     }
 
     if next is some(option) {
@@ -77,8 +81,11 @@ pub fn Seat.choose(
 }
 
 // Returns the requested option, if its check can start now.
-fn Seat.take_request(edit self) -> Size? {
-  if not @can_leave() { return none }
+fn Seat.take_request(edit self, random: u64) -> Size? {
+  // Every rival may have heard the same news.
+  if @request_delay is none { @request_delay = draw_delay(random, @longest_delay) }
+  if not @can_leave_after(@request_delay) { return none }
+  @request_delay = none
   @rounds_until_check = none
   @requested.take()
 }
@@ -182,6 +189,7 @@ fn Seat.count_down(edit self) {
   @is_just_back = false
   tick(edit @rounds_until_check)
   tick(edit @own_delay)
+  tick(edit @request_delay)
 }
 
 fn tick(edit left: Size?) {

@@ -10,9 +10,9 @@ fn tied_world(options: Size, seed: Int, better: Size = 1) -> World {
   World.new(means, seed, :spread(0.0))
 }
 
-fn World.best_holder(self) -> Size? {
-  @agents.find_where(agent => agent.held_option() == @means.size - 1)
-}
+fn World.best(self) -> Size { @means.size - 1 }
+
+fn World.best_holder(self) -> Size? { @agents.find_where(agent => agent.held_option() == @best()) }
 
 fn World.has_best_taken(self) -> Bool { @best_holder() is not none }
 
@@ -72,10 +72,10 @@ fn World.draw_turns(edit self, period: Size) -> List<Int> {
   List.filled_by(@agents.size, _ => @rng.below(period))
 }
 
-// Asks the agents whose turn it is to check the best option.
-fn World.ask_for_best(edit self, turns: [Int], round: Int) {
+// Asks the agents whose turn it is to check an option.
+fn World.ask_in_turn(edit self, turns: [Int], round: Int, option: Size) {
   for at, turn in turns {
-    if turn == round { ask(edit @agents[at], @means.size - 1) }
+    if turn == round { ask(edit @agents[at], option) }
   }
 }
 
@@ -84,9 +84,9 @@ fn World.survives_late_news(edit self, within: Size, rounds: Size) -> Bool {
   holder = @best_holder() else panic("the best option is held")
   turns = @draw_turns(within)
   for round in 0..rounds {
-    @ask_for_best(turns, round)
+    @ask_in_turn(turns, round, @best())
     _ = @run(1)
-    if @agents[holder].held_option() != @means.size - 1 { return false }
+    if @agents[holder].held_option() != @best() { return false }
   }
 
   true
@@ -95,11 +95,12 @@ fn World.survives_late_news(edit self, within: Size, rounds: Size) -> Bool {
 // How long the best option stays vacant once its holder leaves, up to 20,000 rounds. With a
 // `period`, each agent is asked for it once in every so many.
 fn World.rounds_to_refill(edit self, period: Size?) -> Int {
-  _ = @agents.remove(@best_holder() else panic("the best option is held"))
+  expect @has_best_taken()
+  @remove_best_placed()
   turns = if period is some(rounds) { @draw_turns(rounds) } else { [] }
   for round in 0..20_000 {
     if @has_best_taken() { return round }
-    if period is some(rounds) { @ask_for_best(turns, round % rounds) }
+    if period is some(rounds) { @ask_in_turn(turns, round % rounds, @best()) }
     _ = @run(1)
   }
 
@@ -138,6 +139,21 @@ test "in a large group, a requested check starts within 500 rounds, even if it's
 test "a vacancy that every agent keeps being asked for is taken, despite a long confirmation" {
   var world = fifty_on_a_ladder(each(0..10), confirm_rounds: 20)
   expect world.rounds_to_refill(period: 100) <= 2000
+}
+
+test "a stray request in each check interval doesn't keep a large group from a vacancy" {
+  var world = tied_world(50, each(0..5))
+  world.start(50, Settings { ..advised(50), confirm_rounds: 20 })
+  for best_leaves in [false, true] {
+    if best_leaves { world.remove_best_placed() }
+    turns = world.draw_turns(100)
+    for round in 0..5000 {
+      world.ask_in_turn(turns, round % 100, 0)
+      _ = world.run(1)
+    }
+
+    expect world.has_best_taken()
+  }
 }
 
 test "with no requests, a large group still takes a vacancy soon" {
@@ -189,7 +205,7 @@ test "a crowd also rests and takes the best option if all are asked for it, howe
   expect world.reaches(now => now.is_shared_out() and now.has_best_taken(), 20_000)
   turns = world.draw_turns(period)
   for round in 0..10_000 {
-    world.ask_for_best(turns, round % period)
+    world.ask_in_turn(turns, round % period, world.best())
     unsettled += world.run_and_watch(1)
   }
 

@@ -77,3 +77,62 @@ test "the more options deserve a check, the less it's delayed" {
   (better, longest) = each((2, 220), (4, 110), (5, 100), (49, 100))
   expect longest_own_wait(settled(settings_for(50), better)) == longest
 }
+
+test "a requested check waits for up to the longest delay, which small groups don't have" {
+  (agents, confirm_rounds, collision_limit, check_interval, shortest, longest) = each(
+    (10, 3, 8, 100, 0, 0),
+    (10, 3, 1, 100, 0, 0),
+    (10, 2, 8, 500, 0, 0),
+    (10, 3, 8, 99, 1, 81),
+    (10, 4, 8, 100, 1, 108),
+    (11, 3, 8, 100, 1, 90),
+    (50, 3, 8, 100, 1, 441),
+    (30, 3, 5, 50, 1, 696),
+  )
+
+  settings = Settings { ..settings_for(agents), confirm_rounds, collision_limit, check_interval }
+  agent = settled(settings, better: each(0, 9))
+  var waits = List<Size>()
+  for random in 0..1000 {
+    var asked = copy agent
+    asked.request_check(5)
+    waits.push(rounds_until_check(edit asked, u64(random)))
+    expect asked.chosen == 5
+  }
+
+  expect waits.min() == shortest and waits.max() == longest
+}
+
+test "asking again, for any option, doesn't put a check off" {
+  var agent = settled(settings_for(50))
+  agent.request_check(5)
+
+  // The first number draws a delay of 200 rounds.
+  for round in 0..200 {
+    expect agent.choose(199 + u64(round)) == 1
+    agent.request_check(5 + round % 2)
+    pay(edit agent, 0)
+    agent.request_check(7)
+  }
+
+  expect agent.choose(440) == 7
+}
+
+test "the delay of an agent's own check runs on through a requested one" {
+  var agent = settled(settings_for(50))
+  for _ in 0..100 { pay(edit agent, 0) }
+  pay(edit agent, 299)
+
+  // That left 299 rounds of the delay, and this takes 50 of them.
+  agent.request_check(5)
+  expect rounds_until_check(edit agent, 49) == 50
+  collide(edit agent, 0)
+  expect rounds_until_check(edit agent, 0) == 249 and agent.chosen == 0
+}
+
+test "the largest settings and random numbers work in a crowd" {
+  most = 1 << 56
+  var agent = settled(Settings { ..settings_for(50), collision_limit: most, check_interval: most })
+  agent.request_check(5)
+  expect rounds_until_check(edit agent, u64.max_value()) <= 441
+}

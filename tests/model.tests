@@ -20,6 +20,7 @@ data Model {
   own_delay: Delay? = none,
   checking: Size? = none,
   requested: Size? = none,
+  request_delay: Delay? = none,
 }
 
 fn Model.paid(self, option: Size) -> List<F64> {
@@ -141,15 +142,19 @@ fn Model.is_over(self, delay: Delay) -> Bool {
 }
 
 fn Model.stay_or_check(edit self, held: Size, random: u64) -> Size {
-  was_home = @log[@log.size - 1].option == held
-  if @requested is some(option) and was_home and @latest_run(paid: false) == 0 {
+  if @requested is some(option) {
+    delay = @request_delay else @new_delay(@longest_delay(), random)
+    @request_delay = delay
+    was_home = @log[@log.size - 1].option == held
+    if not @is_over(delay) or not was_home or @latest_run(paid: false) > 0 { return held }
     @start_afresh()
     @requested = none
+    @request_delay = none
     @checking = option
     return option
   }
 
-  if @requested is none and @wait is some(wait) and @log.size - @since >= wait {
+  if @wait is some(wait) and @log.size - @since >= wait {
     candidates = @options().filter(option => {
       remembered = @remembered(option).size
       is_unproven = remembered < @settings.trusted_rewards and @settings.window != remembered
@@ -189,6 +194,7 @@ fn Model.start_search(edit self) {
   @start_afresh()
   @held = none
   @requested = none
+  @request_delay = none
   @search_order = @ranking()
 }
 

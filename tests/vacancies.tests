@@ -62,7 +62,7 @@ fn looks_better(agent: Agent, option: Size) -> Bool {
 
 fn median_rounds_to_move_up(delay: Size?) -> Int {
   var rounds = List<Int>()
-  for seed in 0..15 {
+  for seed in 0..61 {
     var world = settled_group(10, 40, seed)
     rounds.push(rounds_to_move_up(edit world, delay))
   }
