@@ -66,6 +66,9 @@ pub type Agent {
   claim every tally in @tallies { tally.limits() == (@settings.window, @settings.stale_age) }
   claim if @chosen is some(option) { option < @settings.options }
   claim @state.fits(@settings, @chosen)
+  claim if @state is :settled(seat) {
+    seat.longest_delay == crowd.longest_delay(@census.agents(@settings.options), @settings)
+  }
 
 // Whether a state names only options that exist, and agrees with the round's choice.
 spec fn State.fits(self, settings: Settings, chosen: Size?) -> Bool {
@@ -217,7 +220,7 @@ fn Agent.note_reward(edit self, option: Size) {
 }
 
 fn Agent.note_explored(edit self, collided: Bool) {
-  proved require @chosen is none
+  proved require @chosen is none and @state is :exploring
 
   @census.add(collided)
   if @census.rounds >= @settings.explore_rounds { @state = :seeking(@new_search()) }
@@ -242,6 +245,10 @@ pub fn Agent.request_check(edit self, option: Size) fails RequestRefusal {
   }
 
   claim if fails { identical(self, old self) }
+
+  // Asking again never puts a check off.
+  claim @request_delay() == (old self).request_delay()
+    and @is_just_back() == (old self).is_just_back()
 
   // Asking isn't a round, and changes no report.
   claim identical(self, Agent { ..old self, state: @state })
@@ -372,6 +379,16 @@ pub spec fn Agent.free_rounds_on(self, option: Size) -> Int {
 // For proofs: how many more rounds on the held option until a check falls due, if that's been set.
 pub spec fn Agent.rounds_until_check(self) -> Size? {
   if @state is :settled(seat) { seat.rounds_until_check } else { none }
+}
+
+// For proofs: what's left of the delay of the agent's own next check, if that's been drawn.
+pub spec fn Agent.own_delay(self) -> Size? {
+  if @state is :settled(seat) { seat.own_delay } else { none }
+}
+
+// For proofs: what's left of the delay of a requested check, if that's been drawn.
+pub spec fn Agent.request_delay(self) -> Size? {
+  if @state is :settled(seat) { seat.request_delay } else { none }
 }
 
 // For proofs: the option of a request whose check hasn't started.

@@ -229,18 +229,39 @@ fn deserves_a_check(agent: Agent, option: Size) -> Bool {
       or looks_better(agent, option, held))
 }
 
-// While some option deserves a check, an agent that has spent the whole interval on its own goes
-// off to check. Only a run of collisions can delay that, until the round after it ends.
+// The longest delay as README.md gives it, going by the agent's reports.
+fn longest_delay(agent: Agent) -> i128 {
+  settings = agent.settings
+  agents = agent.estimated_agents()
+  if agents <= 10 and settings.confirm_rounds <= 3 and settings.check_interval >= 100 { return 0 }
+  limit = settings.collision_limit
+  i128(agents - 1) * max(3 * settings.confirm_rounds, 600 / limit / limit)
+}
+
+// While some option deserves a check, an agent that has no request goes off to check once it has
+// spent the whole interval on its own, or the longest delay if that's more. Only a run of
+// collisions can put that off, until the round after it ends.
 pub fn checks_when_due(settings: Settings, steps: [Step], watched: Size) -> Bool {
   claim result
 
-  var agent = Agent.new(settings), waited = 0
+  var agent = Agent.new(settings), waited = 0, is_asked = false
   for step in steps {
+    spec longest = max(longest_delay(agent), settings.check_interval)
+
     invariant agent.settings == settings and waited >= 0
+    invariant is_asked == (agent.requested_option() is not none)
+    invariant if agent.own_delay() is some(delay) { delay <= longest - settings.check_interval }
     invariant if agent.rounds_until_check() is some(left) {
       agent.phase() == :settled and left <= max(settings.check_interval - waited, 0)
     } else {
       waited == 0
+    }
+
+    invariant if not is_asked {
+      match agent.own_delay() {
+        some(delay) => delay <= max(longest - waited, 0)
+        none => waited + (if agent.chosen is none { 0 } else { 1 }) <= settings.check_interval
+      }
     }
 
     invariant if agent.is_just_back() { waited == 0 }
@@ -248,18 +269,25 @@ pub fn checks_when_due(settings: Settings, steps: [Step], watched: Size) -> Bool
       agent.rounds_until_check() is not none
     }
 
-    round = request_or_round(edit agent, step) else continue
+    if step is :request(named) and ask(edit agent, named) { is_asked = true }
+    :round(round) = step else continue
     if agent.chosen is none and not deserves_a_check(agent, watched) { waited = 0 }
     is_due = agent.chosen is none
-      and waited >= settings.check_interval
+      and not is_asked
+      and waited >= max(longest_delay(agent), settings.check_interval)
       and agent.collisions_in_a_row() == 0
     option = agent.choose(round.random)
     if is_due and (agent.phase() != :checking or agent.held_option() == option) { return false }
 
     is_home = agent.held_option() == option
-    if not is_home { waited = 0 }
+    if not is_home {
+      waited = 0
+      is_asked = false
+    }
+
     agent.observe(round.outcome) catch _ { continue }
     waited = if is_home and agent.held_option() == option { waited + 1 } else { 0 }
+    if agent.held_option() is none { is_asked = false }
   }
 
   true
@@ -299,31 +327,43 @@ pub fn checks_only_when_due(settings: Settings, steps: [Step]) -> Bool {
   true
 }
 
-// The latest accepted request has its check start with the next new choice, whatever the option
-// deserves. Only a run of collisions or the round back from a check can delay that, and only giving
-// up the held option prevents it.
+// The latest accepted request has its check start, whatever the option deserves, after at most the
+// longest delay. That counts from the first new choice since any request has stood, so asking again
+// never adds to it. Only a run of collisions or the round back from a check can put the check off
+// further, and only giving up the held option prevents it.
 pub fn checks_when_requested(settings: Settings, steps: [Step]) -> Bool {
   claim result
 
-  var agent = Agent.new(settings), requested: Size? = none, was_away = false
+  var agent = Agent.new(settings), requested: Size? = none, waited = 0, was_away = false
   for step in steps {
-    invariant agent.requested_option() == requested
+    invariant agent.settings == settings and agent.requested_option() == requested and waited >= 0
     invariant if agent.is_just_back() { was_away }
+    invariant match agent.request_delay() {
+      some(left) =>
+        left <= max(longest_delay(agent) - waited + if agent.chosen is none { 0 } else { 1 }, 0)
+      none => waited == 0
+    }
 
     if step is :request(named) and ask(edit agent, named) { requested = named }
     :round(round) = step else continue
     held = agent.held_option()
-    can_start = agent.chosen is none and agent.collisions_in_a_row() == 0 and not was_away
+    is_new = agent.chosen is none
+    can_start = is_new and agent.collisions_in_a_row() == 0 and not was_away
+    must_start = can_start and waited >= longest_delay(agent)
     option = agent.choose(round.random)
-    if (can_start or held != option) and requested.take() is some(named) {
+    if (must_start or held != option) and requested.take() is some(named) {
       if option != named or agent.phase() != :checking or agent.held_option() != held {
         return false
       }
     }
 
+    if requested is none { waited = 0 } else if is_new { waited += 1 }
     agent.observe(round.outcome) catch _ { continue }
     was_away = agent.held_option() != option
-    if agent.held_option() is none { requested = none }
+    if agent.held_option() is none {
+      requested = none
+      waited = 0
+    }
   }
 
   true

@@ -82,6 +82,8 @@ pub fn Seat.choose(
 
 // Returns the requested option, if its check can start now.
 fn Seat.take_request(edit self, random: u64) -> Size? {
+  proved require @requested is not none
+
   // Every rival may have heard the same news.
   if @request_delay is none { @request_delay = draw_delay(random, @longest_delay) }
   if not @can_leave_after(@request_delay) { return none }
@@ -98,7 +100,7 @@ fn Seat.take_own_turn(
   now: Size,
   settings: Settings,
 ) -> Size? {
-  proved require @option < tallies.size
+  proved require @option < tallies.size and @requested is none
 
   // Finding the candidates reads every tally, so it isn't done in each round of a delay.
   if @own_delay is not none and not @can_leave_after(@own_delay) { return none }
