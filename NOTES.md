@@ -1,7 +1,7 @@
 # Notes
 
 ## Open questions about the spec
-None.
+- Should a small group's requested checks be spread out too? An agent with the default confirmation and interval that estimates ten agents or fewer has to start one at once. So if several are asked for the same option again and again, they can still unseat its holder or keep it empty. For now README.md tells the caller to ask each once, after a random delay.
 
 ## Rules that must always hold
 1. A collision never counts as a reward observation, and each reward counts once, for the option that earned it. A collision never changes any mean, reward count or remembered reward.
@@ -10,7 +10,7 @@ None.
 4. An agent only ever chooses an option that exists.
 5. An agent only takes an option that it has just found free, and only trades its own for one that looks better.
 6. A report or a request that's refused changes nothing, so an earlier request still stands.
-7. Agents that are no more than the options end up on different ones, and move up when a better one is vacated. This depends on their random numbers, so it's likely and not certain. It needs `check_interval` of at least 50, `collision_limit` of at least 5, `confirm_rounds` from 3 to a fifth of `check_interval`, and `trusted_rewards` of at least 30. Moving up also needs rewards that tell the options apart. Any `window` has to be at least 50, and any `stale_age` at least 3 × `options` × `check_interval`, which with the defaults includes 100 with 2,000 on six options. Requests for random options, however frequent, leave six agents settled in over 9 rounds of 10. Moving up needs requests to one agent to average no more than one in `check_interval` rounds. Agents that forget still make a move on luck now and then. README.md says what happens beyond those limits.
+7. Agents that are no more than the options end up on different ones, and move up when a better one is vacated. This depends on their random numbers, so it's likely and not certain. It needs `check_interval` of at least 50, `collision_limit` of at least 5, `confirm_rounds` from 3 to a fifth of `check_interval`, and `trusted_rewards` of at least 30. Moving up also needs rewards that tell the options apart. Any `window` has to be at least 50, and any `stale_age` at least 3 × `options` × `check_interval`, which with the defaults includes 100 with 2,000 on six options. Moving up needs requests to one agent to average no more than one in `check_interval` rounds. More frequent ones leave a large group on different options, by rule 15. With the defaults, so they do for a small one in over 9 rounds of 10, unless several agents keep being asked for the same option. Agents that forget still make a move on luck now and then. README.md says what happens beyond those limits.
 8. An agent makes progress. Exploring ends on time, a seeker takes an option once it's confirmed free, a check that's due or requested comes within the longest wait that README.md gives, and a better option that a check confirms free is taken.
 9. The ranking has each option exactly once, in order.
 10. A mean is none exactly when its count is 0. Otherwise it's the plain mean of the option's remembered rewards apart from their own rounding, is finite, and lies between the least and the greatest of them. A forgotten reward leaves no trace, however large it was.
@@ -33,13 +33,13 @@ None.
 - After a check that doesn't move it, an agent spends a round on its own option before it starts another. A request that's made meanwhile is accepted, and waits.
 - A request stands until its check starts, a later one that's accepted replaces it, or the agent gives up its option. One that replaces another keeps what's left of its delay. While a request stands, the agent makes no check of its own.
 - A request for an option that doesn't exist panics, in any phase. Any other is refused if the agent is exploring, seeking or checking, and otherwise if it names the held option.
-- A delay is drawn evenly from 1 to its limit, with the random number of the first new choice at which its check is due, and counts rounds on the held option. The option of an agent's own check is picked when the delay is over.
+- A delay is drawn evenly from 1 to its limit, with the random number of the first new choice at which its check is due, and counts rounds on the held option. For a requested check, the limit is the longest delay. For an agent's own, it's that divided by the number of options that deserve a check, less `check_interval`. There's no delay if that leaves nothing, or if no option deserves a check. The option of an agent's own check is picked when the delay is over.
 - The delay of an agent's own check goes on through any request, and isn't drawn again after a requested check. Moving or giving up the held option drops it.
 - A check that wasn't requested goes to one option, picked at random from those that look better than the held one, are stale, or remember fewer than `trusted_rewards` rewards. If the window is below that number, a full window is enough. If there's none, the agent stays where it is, and starts a new wait.
 - A collision during a check ends the check, and doesn't count towards `collision_limit`. A check that falls due during a run of collisions waits for the next reward. So does a requested one, since leaving would break the run that rule 3 counts.
 - A check goes on only while the option's mean, with the check's own rewards, is strictly higher than the held one's. After `confirm_rounds` such rounds, the agent moves.
 - An agent that gives up its option searches again with all that it has learned, and doesn't explore again.
 - Limit: more agents than options isn't supported. An agent can't sit out a round, so the extra ones keep looking, and keep colliding with the others.
-- Limit: the estimated number of agents stays fixed after exploring, whoever arrives or leaves.
+- Limit: the estimated number of agents stays fixed after exploring, whoever arrives or leaves, and so does the longest delay.
 - Limit: the default `collision_limit` stays 8, though latecomers who are exploring can then unseat a holder.
 - Limit: settings outside the advised ranges are accepted, though the group may never come to rest.
