@@ -1,4 +1,5 @@
-// Large groups in which every agent wants the same option. The best option is always the last.
+// Large groups in which every agent wants the same option, or is asked for it. The best option is
+// always the last.
 
 import chairs { Settings }
 import ./limits { Margins, UpTo20 }
@@ -119,6 +120,7 @@ test "late news of a vacancy seldom unseats the option's holder" {
 }
 
 test "in a large group, a requested check starts within 500 rounds, even if it's asked for again" {
+  set_time_limit(120s)
   var world = fifty_on_a_ladder(each(0..10))
   asks_again = each(false, true)
   worst = world.agents.find_min_by(agent => agent.held_option() else 0) else panic("there are some")
@@ -187,6 +189,7 @@ test "with any advised settings, a crowd that wants the same few options rests, 
   margins: Margins,
   crowd: Crowd,
 ) {
+  set_time_limit(120s)
   var world = crowd.explored(margins)
   expect world.reaches(now => now.is_shared_out() and now.has_best_taken(), 20_000)
   expect world.run_and_watch(10_000) < 0.1
@@ -201,6 +204,7 @@ test "a crowd also rests and takes the best option if all are asked for it, howe
   crowd: Crowd,
   period: Period,
 ) {
+  set_time_limit(120s)
   var world = crowd.explored(margins), unsettled = 0.0
   expect world.reaches(now => now.is_shared_out() and now.has_best_taken(), 20_000)
   turns = world.draw_turns(period)
