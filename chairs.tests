@@ -1,9 +1,4 @@
-// Plays one round, and returns the option that was chosen.
-fn Agent.play(edit self, random: u64, outcome: Outcome) -> Size {
-  option = @choose(random)
-  @observe(outcome)
-  option
-}
+import ./tests/solo { play, wait_for_check }
 
 test "a new agent knows nothing" {
   agent = Agent.new(Settings { options: 3, explore_rounds: 10 })
@@ -14,15 +9,15 @@ test "a new agent knows nothing" {
 
 test "exploring spreads the random numbers over every option" {
   var agent = Agent.new(Settings { options: 3, explore_rounds: 10 })
-  expect agent.play(0, :collision) == 0
-  expect agent.play(4, :collision) == 1
-  expect agent.play(u64.max_value() - 1, :collision) == 2
+  expect play(edit agent, 0, :collision) == 0
+  expect play(edit agent, 4, :collision) == 1
+  expect play(edit agent, u64.max_value() - 1, :collision) == 2
 }
 
 test "collisions raise the estimate of the crowd, and leave the means alone" {
   var agent = Agent.new(Settings { options: 4, explore_rounds: 10 })
   for outcome in [Outcome.reward(1.0), :collision, :reward(2.0), :reward(6.0)] {
-    _ = agent.play(1, outcome)
+    _ = play(edit agent, 1, outcome)
   }
 
   expect agent.reward_count(1) == 3 and agent.mean_reward(1) == 3.0
@@ -38,7 +33,7 @@ test "choosing again in one round gives the same option" {
 test "each outcome needs a choice of its own" {
   var agent = Agent.new(Settings { options: 3, explore_rounds: 10 })
   expect agent.observe(:collision) fails :nothing_chosen
-  _ = agent.play(0, :reward(1.0))
+  _ = play(edit agent, 0, :reward(1.0))
   expect agent.observe(:reward(1.0)) fails :nothing_chosen
   expect agent.reward_count(0) == 1
 }
@@ -62,8 +57,8 @@ const settings_for_four = Settings {
 // An agent that has just finished exploring. It ranks the options 2, 0, 3, 1, and counts 2 agents.
 fn seeker(settings: Settings = settings_for_four) -> Agent {
   var agent = Agent.new(settings)
-  for option, reward in [3.0, 1.0, 4.0, 2.0] { _ = agent.play(u64(option), :reward(reward)) }
-  for _ in 0..2 { _ = agent.play(0, :collision) }
+  for option, reward in [3.0, 1.0, 4.0, 2.0] { _ = play(edit agent, u64(option), :reward(reward)) }
+  for _ in 0..2 { _ = play(edit agent, 0, :collision) }
   agent
 }
 
@@ -72,7 +67,7 @@ test "exploring lasts for the set number of rounds" {
   outcome = each(Outcome.collision, :reward(1.0))
   for _ in 0..5 {
     expect agent.phase() == :exploring
-    _ = agent.play(0, outcome)
+    _ = play(edit agent, 0, outcome)
   }
 
   expect agent.phase() == :seeking
@@ -81,7 +76,7 @@ test "exploring lasts for the set number of rounds" {
 test "a seeker tries as many of the best options as there are agents" {
   var agent = seeker()
   expect agent.ranking() == [2, 0, 3, 1] and agent.estimated_agents() == 2
-  for random, option in [2, 0, 2, 0] { expect agent.play(u64(random), :collision) == option }
+  for random, option in [2, 0, 2, 0] { expect play(edit agent, u64(random), :collision) == option }
   expect agent.phase() == :seeking and agent.estimated_agents() == 2
 }
 
@@ -89,20 +84,23 @@ test "a search that keeps colliding takes in one more option at a time" {
   var agent = seeker()
   for option in [0, 3, 1, 1] {
     // The number 11 picks the last of two, three or four options.
-    for _ in 0..8 { expect agent.play(11, :collision) == option }
+    for _ in 0..8 { expect play(edit agent, 11, :collision) == option }
   }
 }
 
 test "a seeker stays with a free option, and settles once it's confirmed" {
   var agent = seeker()
-  expect agent.play(1, :reward(3.0)) == 0 and agent.held_option() is none
-  expect agent.play(0, :reward(3.0)) == 0 and agent.held_option() == 0
-  expect agent.phase() == :settled and agent.play(0, :reward(3.0)) == 0
+  expect play(edit agent, 1, :reward(3.0)) == 0 and agent.held_option() is none
+  expect play(edit agent, 0, :reward(3.0)) == 0 and agent.held_option() == 0
+  expect agent.phase() == :settled and play(edit agent, 0, :reward(3.0)) == 0
 }
 
 test "a collision starts the confirmation over" {
   var agent = seeker()
-  for outcome in [Outcome.reward(3.0), :collision, :reward(3.0)] { _ = agent.play(1, outcome) }
+  for outcome in [Outcome.reward(3.0), :collision, :reward(3.0)] {
+    _ = play(edit agent, 1, outcome)
+  }
+
   expect agent.phase() == :seeking
 }
 
@@ -110,17 +108,17 @@ test "a collision starts the confirmation over" {
 // the number 0, it would next pick option 2.
 fn slow_seeker(free_rounds: Size) -> Agent {
   var agent = seeker(Settings { ..settings_for_four, confirm_rounds: 5 })
-  for _ in 0..free_rounds { _ = agent.play(1, :reward(3.0)) }
+  for _ in 0..free_rounds { _ = play(edit agent, 1, :reward(3.0)) }
   agent
 }
 
 test "a seeker leaves at the first collision, or at the third in a row once it has a foothold" {
   (free_rounds, collisions) = each((1, 1), (2, 1), (3, 3), (4, 3))
   var agent = slow_seeker(free_rounds)
-  for _ in 0..collisions { expect agent.play(0, :collision) == 0 }
+  for _ in 0..collisions { expect play(edit agent, 0, :collision) == 0 }
 
   // The foothold doesn't carry over to the next option.
-  for outcome in [Outcome.reward(4.0), :collision] { expect agent.play(0, outcome) == 2 }
+  for outcome in [Outcome.reward(4.0), :collision] { expect play(edit agent, 0, outcome) == 2 }
   expect agent.choose(1) == 0
 }
 
@@ -128,12 +126,12 @@ test "a foothold outlasts scattered collisions, though each starts the confirmat
   var agent = slow_seeker(4)
   for _ in 0..10 {
     for outcome in [Outcome.collision, :collision, :reward(3.0)] {
-      expect agent.play(0, outcome) == 0
+      expect play(edit agent, 0, outcome) == 0
     }
   }
 
   for _ in 1..5 {
-    expect agent.held_option() is none and agent.play(0, :reward(3.0)) == 0
+    expect agent.held_option() is none and play(edit agent, 0, :reward(3.0)) == 0
   }
 
   expect agent.held_option() == 0
@@ -142,7 +140,7 @@ test "a foothold outlasts scattered collisions, though each starts the confirmat
 // The same agent, once it has settled on option 0, which is its second best.
 fn settler(settings: Settings = settings_for_four) -> Agent {
   var agent = seeker(settings)
-  for _ in 0..settings.confirm_rounds { _ = agent.play(1, :reward(3.0)) }
+  for _ in 0..settings.confirm_rounds { _ = play(edit agent, 1, :reward(3.0)) }
   agent
 }
 
@@ -151,62 +149,55 @@ test "a settled agent gives up its option at the set number of collisions in a r
   var agent = settler(Settings { ..settings_for_four, collision_limit })
   for so_far in 0..collision_limit {
     expect agent.held_option() == 0 and agent.collisions_in_a_row() == so_far
-    expect agent.play(0, :collision) == 0
+    expect play(edit agent, 0, :collision) == 0
   }
 
   expect agent.phase() == :seeking and agent.held_option() is none
-  expect agent.play(0, :collision) == 2
+  expect play(edit agent, 0, :collision) == 2
 }
 
 test "collisions that aren't in a row never unseat an agent" {
   var agent = settler(Settings { ..settings_for_four, collision_limit: 3 })
   for _ in 0..20 {
-    for outcome in [Outcome.collision, :collision, :reward(3.0)] { _ = agent.play(0, outcome) }
+    for outcome in [Outcome.collision, :collision, :reward(3.0)] {
+      _ = play(edit agent, 0, outcome)
+    }
+
     expect agent.held_option() == 0
   }
 }
 
-// Plays rounds that pay on option 0 until a check begins, and returns how many there were.
-fn Agent.wait_for_check(edit self, random: u64) -> Size {
-  for rounds in 0..=@settings.check_interval {
-    if @choose(random) != 0 { return rounds }
-    @observe(:reward(3.0))
-  }
-
-  panic("no check began")
-}
-
 test "a settled agent moves to a better option that it finds vacant" {
   var agent = settler()
-  expect agent.wait_for_check(0) == 100 and agent.phase() == :checking
-  expect agent.play(0, :reward(4.0)) == 2 and agent.held_option() == 0
-  expect agent.play(0, :reward(4.0)) == 2 and agent.held_option() == 2
+  expect wait_for_check(edit agent, 0, within: 100) == 100 and agent.phase() == :checking
+  expect play(edit agent, 0, :reward(4.0)) == 2 and agent.held_option() == 0
+  expect play(edit agent, 0, :reward(4.0)) == 2 and agent.held_option() == 2
   expect agent.phase() == :settled
 
   // Nothing is better than that, so it stays.
-  for random in 0..300 { expect agent.play(u64(random), :reward(4.0)) == 2 }
+  for random in 0..300 { expect play(edit agent, u64(random), :reward(4.0)) == 2 }
 }
 
 test "a collision ends a check, and doesn't count against the held option" {
   var agent = settler(Settings { ..settings_for_four, collision_limit: 1 })
-  _ = agent.wait_for_check(0)
-  if each(false, true) { _ = agent.play(0, :reward(4.0)) }
-  expect agent.play(0, :collision) == 2
+  _ = wait_for_check(edit agent, 0, within: 100)
+  if each(false, true) { _ = play(edit agent, 0, :reward(4.0)) }
+  expect play(edit agent, 0, :collision) == 2
   expect agent.phase() == :settled and agent.choose(0) == 0
 }
 
 test "a vacant option that turns out no better is passed over" {
   var agent = settler()
-  _ = agent.wait_for_check(0)
-  for reward in [4.0, 1.0] { expect agent.play(0, :reward(reward)) == 2 }
+  _ = wait_for_check(edit agent, 0, within: 100)
+  for reward in [4.0, 1.0] { expect play(edit agent, 0, :reward(reward)) == 2 }
   expect agent.mean_reward(2) == agent.mean_reward(0)
   expect agent.phase() == :settled and agent.choose(0) == 0
 }
 
 test "a check ends as soon as its option stops looking better" {
   var agent = settler()
-  _ = agent.wait_for_check(0)
-  expect agent.play(0, :reward(0.0)) == 2
+  _ = wait_for_check(edit agent, 0, within: 100)
+  expect play(edit agent, 0, :reward(0.0)) == 2
   expect agent.phase() == :settled and agent.choose(0) == 0
 }
 
@@ -214,7 +205,7 @@ test "the wait between checks runs from the whole interval down to half of it" {
   var agent = settler(Settings { ..settings_for_four, check_interval: 10 })
   var waits = List<Size>()
   for random in 0..8 {
-    waits.push(agent.wait_for_check(u64(random)))
+    waits.push(wait_for_check(edit agent, u64(random), within: 10))
     agent.observe(:collision)
   }
 
@@ -223,15 +214,15 @@ test "the wait between checks runs from the whole interval down to half of it" {
 
 test "a check that falls due waits for a run of collisions to end" {
   var agent = settler(Settings { ..settings_for_four, check_interval: 2 })
-  for _ in 0..5 { expect agent.play(0, :collision) == 0 }
-  expect agent.play(0, :reward(3.0)) == 0
+  for _ in 0..5 { expect play(edit agent, 0, :collision) == 0 }
+  expect play(edit agent, 0, :reward(3.0)) == 0
   expect agent.choose(0) == 2
 }
 
 test "an option with too few rewards to judge is checked, though it looks worse" {
   (random, option) = each((0, 1), (1, 2), (2, 3))
   var agent = settler(Settings { ..settings_for_four, trusted_rewards: 2 })
-  _ = agent.wait_for_check(u64(random))
+  _ = wait_for_check(edit agent, u64(random), within: 100)
   expect agent.chosen == option
 }
 
@@ -259,7 +250,7 @@ test "in every phase, the reports agree with a plain log of the rounds" (
   for step in steps {
     for _ in 0..step.rounds {
       outcome: Outcome = if step.reward is some(reward) { :reward(F64(reward)) } else { :collision }
-      log.push((agent.play(step.random, outcome), step.reward))
+      log.push((play(edit agent, step.random, outcome), step.reward))
       expect (agent.phase() == :exploring) == (log.size < explore_rounds)
     }
   }
@@ -283,6 +274,6 @@ test "the largest settings and random numbers work" {
   most = 1 << 56
   var agent = settler(Settings { ..settings_for_four, collision_limit: most, check_interval: most })
   for outcome in [Outcome.collision, :reward(3.0)] {
-    expect agent.play(u64.max_value(), outcome) == 0
+    expect play(edit agent, u64.max_value(), outcome) == 0
   }
 }

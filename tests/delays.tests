@@ -1,54 +1,33 @@
 // How long one agent delays its checks, for the crowd that it has counted.
 
 import chairs { Agent, Settings }
-
-// Plays a round that pays. Each option pays less than the one before.
-fn pay(edit agent: Agent, random: u64) {
-  option = agent.choose(random)
-  agent.observe(:reward(-F64(option)))
-}
-
-fn collide(edit agent: Agent, random: u64) {
-  _ = agent.choose(random)
-  agent.observe(:collision)
-}
+import ./solo { play, stay, wait_for_check }
 
 fn settings_for(agents: Size) -> Settings {
   Settings { options: agents, explore_rounds: 1000 * agents, trusted_rewards: 1 }
 }
 
-// An agent that has counted one agent for each option, and has just settled on option `better`. So
-// that many options deserve a check.
+// An agent that has counted one agent for each option, and has just settled on option `better`.
+// Each option pays less than the one before, so that many deserve a check.
 fn settled(settings: Settings, better: Size = 1) -> Agent {
   var agent = Agent.new(settings)
-  for option in 0..settings.options { pay(edit agent, u64(option)) }
-  while agent.phase() == :exploring { collide(edit agent, 0) }
-  while agent.phase() == :seeking { pay(edit agent, u64(better)) }
+  for option in 0..settings.options { _ = play(edit agent, u64(option), :reward(-F64(option))) }
+  while agent.phase() == :exploring { _ = play(edit agent, 0, :collision) }
+  while agent.phase() == :seeking { _ = play(edit agent, u64(better), :reward(-F64(better))) }
   expect agent.estimated_agents() == settings.options and agent.held_option() == better
   agent
-}
-
-// Plays rounds that pay on the held option until a check starts, and returns how many there were.
-fn rounds_until_check(edit agent: Agent, random: u64) -> Size {
-  var rounds = 0
-  while agent.choose(random) == agent.held_option() {
-    pay(edit agent, random)
-    rounds += 1
-  }
-
-  rounds
 }
 
 // The longest that the agent stays for a check of its own, whichever number draws the delay.
 fn longest_own_wait(agent: Agent) -> Size {
   // The number 0 draws a wait of the whole interval.
   var due = copy agent
-  for _ in 0..agent.settings.check_interval { pay(edit due, 0) }
+  stay(edit due, 0, rounds: agent.settings.check_interval)
 
   var longest = 0
   for random in 0..1000 {
     var delayed = copy due
-    longest = max(longest, rounds_until_check(edit delayed, u64(random)))
+    longest = max(longest, wait_for_check(edit delayed, u64(random), within: 1000))
   }
 
   agent.settings.check_interval + longest
@@ -96,7 +75,7 @@ test "a requested check waits for up to the longest delay, which small groups do
   for random in 0..1000 {
     var asked = copy agent
     asked.request_check(5)
-    waits.push(rounds_until_check(edit asked, u64(random)))
+    waits.push(wait_for_check(edit asked, u64(random), within: 1000))
     expect asked.chosen == 5
   }
 
@@ -111,7 +90,7 @@ test "asking again, for any option, doesn't put a check off" {
   for round in 0..200 {
     expect agent.choose(199 + u64(round)) == 1
     agent.request_check(5 + round % 2)
-    pay(edit agent, 0)
+    stay(edit agent, 0, rounds: 1)
     agent.request_check(7)
   }
 
@@ -120,19 +99,19 @@ test "asking again, for any option, doesn't put a check off" {
 
 test "the delay of an agent's own check runs on through a requested one" {
   var agent = settled(settings_for(50))
-  for _ in 0..100 { pay(edit agent, 0) }
-  pay(edit agent, 299)
+  stay(edit agent, 0, rounds: 100)
+  stay(edit agent, 299, rounds: 1)
 
   // That left 299 rounds of the delay, and this takes 50 of them.
   agent.request_check(5)
-  expect rounds_until_check(edit agent, 49) == 50
-  collide(edit agent, 0)
-  expect rounds_until_check(edit agent, 0) == 249 and agent.chosen == 0
+  expect wait_for_check(edit agent, 49, within: 1000) == 50
+  _ = play(edit agent, 0, :collision)
+  expect wait_for_check(edit agent, 0, within: 1000) == 249 and agent.chosen == 0
 }
 
 test "the largest settings and random numbers work in a crowd" {
   most = 1 << 56
   var agent = settled(Settings { ..settings_for(50), collision_limit: most, check_interval: most })
   agent.request_check(5)
-  expect rounds_until_check(edit agent, u64.max_value()) <= 441
+  expect wait_for_check(edit agent, u64.max_value(), within: 1000) <= 441
 }

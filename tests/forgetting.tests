@@ -1,18 +1,11 @@
 // What one agent remembers, and what it does about it.
 
-import chairs { Agent, Outcome, Settings }
+import chairs { Agent, Settings }
 import sim
-import tasks
+import ./solo { panics, play }
 
 const one_option = Settings { options: 1, explore_rounds: 100 }
 const two_options = Settings { options: 2, explore_rounds: 100 }
-
-// Plays one round, and returns the option that was chosen.
-fn play(edit agent: Agent, random: u64, outcome: Outcome) -> Size {
-  option = agent.choose(random)
-  agent.observe(outcome)
-  option
-}
 
 // Has an option pay an agent that's exploring.
 fn pay(edit agent: Agent, option: Size, rewards: [F64]) {
@@ -141,16 +134,11 @@ test "the held option goes stale too, and is still held" {
   expect agent.phase() == :settled and agent.held_option() == 0 and agent.estimated_agents() == 1
 }
 
-fn panics(ask: concurrent fn() -> Bool) -> Bool {
-  _ = tasks.isolated(() => ask()) catch _ { return true }
-  false
-}
-
 test "asking about an option that doesn't exist panics, as it does for its mean" {
   sim.allow_panics(3)
   agent = Agent.new(Settings { ..two_options, window: each(none, some(2)) })
   option = each(1, 2)
-  expect panics(() => agent.mean_reward(option) is none) == (option == 2)
-  expect panics(() => agent.remembered_count(option) == 0) == (option == 2)
+  expect panics(() => agent.mean_reward(option)) == (option == 2)
+  expect panics(() => agent.remembered_count(option)) == (option == 2)
   expect panics(() => agent.is_stale(option)) == (option == 2)
 }

@@ -2,28 +2,21 @@
 
 import chairs { Agent, Outcome, Phase, RequestRefusal, Settings }
 import sim
-import tasks
+import ./solo { panics, play }
+import ./world { ask }
 
 const three_options = Settings { options: 3, explore_rounds: 3 }
 
-// Plays one round with the random number 0, and returns the option that was chosen.
-fn play(edit agent: Agent, outcome: Outcome) -> Size {
-  option = agent.choose(0)
-  agent.observe(outcome)
-  option
-}
-
 // Plays rounds in which the agent has to choose option 0, which pays 5.
 fn stay_home(edit agent: Agent, rounds: Size) {
-  for _ in 0..rounds { expect play(edit agent, :reward(5.0)) == 0 }
+  for _ in 0..rounds { expect play(edit agent, 0, :reward(5.0)) == 0 }
 }
 
 // While it explores, the options pay 5, 1 and 4. It settles on 0 after round 6.
 fn after_round(last: Size, settings: Settings = three_options) -> Agent {
   var agent = Agent.new(settings)
   for option, reward in [5.0, 1.0, 4.0].first_items(last) {
-    expect agent.choose(u64(option)) == option
-    agent.observe(:reward(reward))
+    expect play(edit agent, u64(option), :reward(reward)) == option
   }
 
   stay_home(edit agent, max(last - 3, 0))
@@ -46,9 +39,9 @@ test "a requested check starts in the next round, and moves the agent to a bette
   var agent = after_round(7)
   agent.request_check(2)
   expect agent.phase() == :settled
-  for _ in 8..=9 { expect play(edit agent, :reward(9.0)) == 2 }
+  for _ in 8..=9 { expect play(edit agent, 0, :reward(9.0)) == 2 }
   expect agent.phase() == :checking and agent.held_option() == 0
-  expect play(edit agent, :reward(9.0)) == 2
+  expect play(edit agent, 0, :reward(9.0)) == 2
   expect agent.phase() == :settled and agent.held_option() == 2
   expect agent.mean_reward(2) == 7.75 and agent.reward_count(2) == 4
 }
@@ -56,7 +49,7 @@ test "a requested check starts in the next round, and moves the agent to a bette
 test "a collision ends a requested check, and a new wait follows" {
   var agent = after_round(7)
   agent.request_check(2)
-  expect play(edit agent, :collision) == 2
+  expect play(edit agent, 0, :collision) == 2
   expect agent.held_option() == 0 and agent.reward_count(2) == 1
   expect_a_new_wait(edit agent)
 }
@@ -64,7 +57,7 @@ test "a collision ends a requested check, and a new wait follows" {
 test "an option that deserves no check gets one on request, and only one" {
   var agent = after_round(7, Settings { ..three_options, trusted_rewards: 1 })
   agent.request_check(1)
-  expect play(edit agent, :reward(3.0)) == 1
+  expect play(edit agent, 0, :reward(3.0)) == 1
   expect agent.mean_reward(1) == 2.0 and agent.phase() == :settled
   stay_home(edit agent, 1000 - 8)
 }
@@ -74,7 +67,7 @@ test "an accepted request replaces an earlier one, and a refused one doesn't" {
   agent.request_check(1)
   agent.request_check(2)
   expect agent.request_check(0) fails :already_held
-  expect play(edit agent, :collision) == 2
+  expect play(edit agent, 0, :collision) == 2
   expect agent.held_option() == 0 and agent.reward_count(2) == 1
   expect_a_new_wait(edit agent)
 }
@@ -83,7 +76,7 @@ test "a round whose option has been chosen keeps it" {
   var agent = after_round(7)
   expect agent.choose(0) == 0
   agent.request_check(2)
-  expect play(edit agent, :reward(5.0)) == 0 and agent.reward_count(0) == 6
+  expect play(edit agent, 0, :reward(5.0)) == 0 and agent.reward_count(0) == 6
   expect agent.choose(0) == 2
 }
 
@@ -104,21 +97,10 @@ test "during a check, even a request for the held option is refused because of t
   expect agent.choose(0) == 2
   for _ in 8..=10 {
     for option in 0..3 { expect agent.request_check(option) fails :wrong_phase }
-    expect play(edit agent, :reward(9.0)) == 2
+    expect play(edit agent, 0, :reward(9.0)) == 2
   }
 
   expect agent.phase() == :settled and agent.held_option() == 2 and agent.choose(0) == 2
-}
-
-fn asking_panics(agent: Agent, option: Size) -> Bool {
-  _ = tasks.isolated(() => {
-    var asked = copy agent
-    asked.request_check(option) catch _ {}
-  }) catch _ {
-    return true
-  }
-
-  false
 }
 
 test "asking for an option that doesn't exist panics in any phase, as it does for its mean" {
@@ -127,7 +109,13 @@ test "asking for an option that doesn't exist panics in any phase, as it does fo
   var agent = after_round(round)
   if phase == :checking { _ = agent.choose(0) }
   expect agent.phase() == phase
-  expect not asking_panics(agent, 2) and asking_panics(agent, 3)
+  option = each(2, 3)
+  has_panicked = panics(() => {
+    var asked = copy agent
+    ask(edit asked, option)
+  })
+
+  expect has_panicked == (option == 3)
 }
 
 test "a requested check waits for a run of collisions to end" {
@@ -136,7 +124,7 @@ test "a requested check waits for a run of collisions to end" {
   asked_after = each(0..7)
   for so_far in 0..7 {
     if so_far == asked_after { agent.request_check(2) }
-    expect agent.collisions_in_a_row() == so_far and play(edit agent, :collision) == 0
+    expect agent.collisions_in_a_row() == so_far and play(edit agent, 0, :collision) == 0
   }
 
   stay_home(edit agent, 1)
@@ -159,14 +147,14 @@ test "requests don't keep an agent from giving up its option, which drops them" 
 test "a request takes the place of a check that's due" {
   var agent = after_round(106)
   agent.request_check(2)
-  expect play(edit agent, :collision) == 2
+  expect play(edit agent, 0, :collision) == 2
   expect_a_new_wait(edit agent)
 }
 
 test "a requested check can come straight after settling, or after a move" {
   var agent = after_round(6)
   agent.request_check(2)
-  for _ in 7..=9 { expect play(edit agent, :reward(9.0)) == 2 }
+  for _ in 7..=9 { expect play(edit agent, 0, :reward(9.0)) == 2 }
   agent.request_check(1)
   expect agent.held_option() == 2 and agent.choose(0) == 1
 }
@@ -176,11 +164,11 @@ test "after any check that doesn't move it, the agent spends a round on its own 
   var agent = after_round(if is_requested { 6 } else { 106 })
   if is_requested { agent.request_check(1) }
   outcome = each(Outcome.collision, :reward(1.0))
-  expect play(edit agent, outcome) == 1
+  expect play(edit agent, 0, outcome) == 1
   for option in [2, 2, 1] {
     agent.request_check(option)
     stay_home(edit agent, 1)
-    expect play(edit agent, outcome) == option
+    expect play(edit agent, 0, outcome) == option
   }
 
   expect_a_new_wait(edit agent)
@@ -190,7 +178,7 @@ test "an agent that's asked in every round is back on its own option in every ot
   var agent = after_round(7)
   for _ in 0..200 {
     agent.request_check(2)
-    expect play(edit agent, :collision) == 2
+    expect play(edit agent, 0, :collision) == 2
     agent.request_check(2)
     stay_home(edit agent, 1)
   }
