@@ -47,6 +47,16 @@ test "a reward that isn't finite is refused, and the round stays open" {
   expect agent.reward_count(2) == 1 and agent.mean_reward(2) == -4.0
 }
 
+test "a missing choice is refused ahead of a bad reward, and each refusal says why" {
+  var agent = Agent.new(Settings { options: 3, explore_rounds: 10 })
+  expect agent.observe(:reward(F64.nan())) fails :nothing_chosen
+  expect "{Refusal.nothing_chosen}" == "no option has been chosen since the last outcome"
+
+  _ = agent.choose(0)
+  expect agent.observe(:reward(F64.nan())) fails :reward_not_finite
+  expect "{Refusal.reward_not_finite}" == "a reward has to be a finite number"
+}
+
 const settings_for_four = Settings {
   options: 4,
   explore_rounds: 6,

@@ -116,6 +116,15 @@ test "a stale option keeps its rewards until it next pays, and then remembers on
   expect not agent.is_stale(0) and report(agent, 0) == (0.0, 1, 3)
 }
 
+test "after going stale, an option's rewards build up again, as far as any window" {
+  (window, expected) = each((none, (some(4.0), 3, 5)), (some(2), (some(6.0), 2, 5)))
+  var agent = Agent.new(Settings { ..one_option, stale_age: 2, window })
+  pay(edit agent, 0, [4.0, 8.0])
+  for _ in 0..2 { _ = play(edit agent, 0, :collision) }
+  pay(edit agent, 0, [0.0, 3.0, 9.0])
+  expect report(agent, 0) == expected
+}
+
 test "rounds on other options age an option, unless it has never paid" {
   var agent = Agent.new(Settings { options: 3, explore_rounds: 100, stale_age: 1 })
   pay(edit agent, 0, [1.0])
