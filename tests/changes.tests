@@ -2,11 +2,10 @@
 // runs, so change it if they change.
 
 import chairs { Settings }
-import ./world { World }
+import ./advice { advised }
+import ./world { World, six_chances }
 
-const chances = [0.45, 0.8, 0.1, 0.95, 0.25, 0.62]
-const never_forgets = Settings { options: 6, explore_rounds: 1200 }
-const forgets = Settings { ..never_forgets, window: 100, stale_age: 2000 }
+const forgets = Settings { ..advised(6), window: 100, stale_age: 2000 }
 
 fn played(means: [F64], count: Size, settings: Settings, rounds: Size, seed: Int) -> World {
   var world = World.new(means, seed)
@@ -42,7 +41,7 @@ fn mean_scores(worlds: [World], rounds: Size) -> Scores {
 
 // Three agents on six options, over a hundred runs.
 fn scores_on_six(settings: Settings) -> Scores {
-  mean_scores(List.filled_by(100, seed => played(chances, 3, settings, 20_000, seed)), 10_000)
+  mean_scores(List.filled_by(100, seed => played(six_chances, 3, settings, 20_000, seed)), 10_000)
 }
 
 fn expect_about(scores: Scores, expected: (F64, F64, F64)) {
@@ -67,7 +66,7 @@ test "a window follows a drop, a stale age finds a rise, and short ones cost a s
     (some(100), some(100), (93.8, 93.5, 93.6)),
   )
 
-  expect_about(scores_on_six(Settings { ..never_forgets, window, stale_age }), expected)
+  expect_about(scores_on_six(Settings { ..advised(6), window, stale_age }), expected)
 }
 
 test "on forty options, the stale age has to be longer" {
@@ -79,7 +78,7 @@ test "on forty options, the stale age has to be longer" {
   )
 
   means = List.filled_by(40, option => 0.05 + 0.9 * F64(option) / 39.0)
-  settings = Settings { options: 40, explore_rounds: 8000, window, stale_age }
+  settings = Settings { ..advised(40), window, stale_age }
   worlds = List.filled_by(4, seed => played(means, 10, settings, 108_000, seed))
   expect_about(mean_scores(worlds, 50_000), expected)
 }
@@ -87,7 +86,7 @@ test "on forty options, the stale age has to be longer" {
 test "six agents that forget each hold an option of their own in 99 rounds of 100" {
   var total = 0.0
   for seed in 0..20 {
-    var world = played(chances, 6, forgets, 10_000, seed)
+    var world = played(six_chances, 6, forgets, 10_000, seed)
     total += world.run_and_watch(10_000)
   }
 
@@ -99,7 +98,7 @@ test "six agents that forget each hold an option of their own in 99 rounds of 10
 fn share_at_its_best(count: Size, settings: Settings) -> F64 {
   var rounds = 0
   for seed in 0..20 {
-    var world = played(chances, count, settings, 10_000, seed)
+    var world = played(six_chances, count, settings, 10_000, seed)
     expect world.run_and_watch(2000) < 0.01
     world.remove_best_placed()
     _ = world.run(3000)
@@ -121,20 +120,20 @@ test "with the advised memories, agents stay on different options and move up" {
     (some(1 << 56), some(1 << 56)),
   )
 
-  expect share_at_its_best(each(2, 4, 6), Settings { ..never_forgets, window, stale_age }) >= 0.9
+  expect share_at_its_best(each(2, 4, 6), Settings { ..advised(6), window, stale_age }) >= 0.9
 }
 
 test "with short memories, agents stay on different options, but often on the wrong ones" {
   (window, stale_age) = each((some(1), none), (some(3), some(2000)), (none, some(100)))
-  expect 0.35 < share_at_its_best(4, Settings { ..never_forgets, window, stale_age }) < 0.75
+  expect 0.35 < share_at_its_best(4, Settings { ..advised(6), window, stale_age }) < 0.75
 }
 
 test "an option that fails for a while is left, and only a stale age brings the agent back" {
   (stale_age, held) = each((none, [1]), (some(2000), [3]))
-  var world = played(chances, 1, Settings { ..forgets, stale_age }, 20_000, each(0..5))
+  var world = played(six_chances, 1, Settings { ..forgets, stale_age }, 20_000, each(0..5))
   world.means[3] = 0.0
   _ = world.run(500)
-  world.means[3] = chances[3]
+  world.means[3] = six_chances[3]
   _ = world.run(10_000)
   expect world.held() == held
 }

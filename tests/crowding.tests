@@ -2,8 +2,8 @@
 // always the last.
 
 import chairs { Settings }
-import ./limits { Margins, UpTo20 }
-import ./world { World, ask }
+import ./advice { Margins, UpTo20, advised }
+import ./world { World, ask, rising_world }
 
 // The last few options always pay 2, and the rest always pay 1.
 fn tied_world(options: Size, seed: Int, better: Size = 1) -> World {
@@ -22,8 +22,6 @@ fn World.start(edit self, count: Size, settings: Settings) {
   @join(count, settings)
   _ = @run(settings.explore_rounds + 20_000)
 }
-
-fn advised(options: Size) -> Settings { Settings { options, explore_rounds: 200 * options } }
 
 // Over ten runs of 100,000 rounds, under 1 round in 100 is unsettled, or leaves the best vacant.
 fn expect_to_rest(count: Size, settings: Settings, favorite_bonus: F64 = 0.0) {
@@ -61,9 +59,8 @@ test "with a long confirmation, someone still takes the option that all want" {
   expect_to_rest(50, Settings { ..advised(each(50, 200)), confirm_rounds: 20 })
 }
 
-// Fifty agents on 200 options, of which each pays 1 more than the one before, on average.
 fn fifty_on_a_ladder(seed: Int, confirm_rounds: Size = 3) -> World {
-  var world = World.new(List.filled_by(200, option => F64(option)), seed, :spread(1.0))
+  var world = rising_world(200, seed)
   world.start(50, Settings { ..advised(200), confirm_rounds })
   world
 }
@@ -178,7 +175,7 @@ data Crowd { count: Large, spare_options: UpTo20, better: Few, has_favorites: Bo
 fn Crowd.explored(self, margins: Margins) -> World {
   var world = tied_world(@count + @spare_options, @seed, @better)
   if @has_favorites { world.favorite_bonus = 0.5 }
-  settings = margins.settings(world)
+  settings = margins.settings(world.means.size)
   world.join(@count, settings)
   _ = world.run(settings.explore_rounds)
   world

@@ -2,14 +2,12 @@
 // gives these limits and figures, so change it if they change.
 
 import chairs { Settings }
-import ./world { World }
-
-const chances = [0.45, 0.8, 0.1, 0.95, 0.25, 0.62]
-const advised = Settings { options: 6, explore_rounds: 1200 }
+import ./advice { Margins, UpTo20, UpTo80, advised }
+import ./world { World, rising_world, six_chances }
 
 // Six agents on six options, long after exploring.
 fn full_house(settings: Settings, seed: Int) -> World {
-  var world = World.new(chances, seed)
+  var world = World.new(six_chances, seed)
   world.join(6, settings)
   _ = world.run(settings.explore_rounds + 3000)
   world
@@ -42,7 +40,7 @@ fn runs_that_move_up(settings: Settings, rounds: Size, out_of: Size) -> Size {
 test "at the edges of the advised settings, agents stay on different options and move up" {
   (check_interval, confirm_rounds) = each((50, 3), (50, 10), (100, 3), (400, 3), (400, 80))
   settings = Settings {
-    ..advised,
+    ..advised(6),
     check_interval,
     confirm_rounds,
     collision_limit: each(5, 50),
@@ -53,38 +51,13 @@ test "at the edges of the advised settings, agents stay on different options and
   expect runs_that_move_up(settings, 50 * check_interval, out_of: 10) == 10
 }
 
-pub type UpTo20 = Int where 0 <= it <= 20
-pub type UpTo80 = Int where 0 <= it <= 80
-
-// Each of these is how far a setting is above the least that README.md advises.
-pub data Margins {
-  confirm_rounds: UpTo80,
-  collision_limit: UpTo20,
-  check_interval: UpTo80,
-  trusted_rewards: UpTo80,
-}
-
-pub fn Margins.settings(self, world: World) -> Settings {
-  confirm_rounds = 3 + @confirm_rounds
-  Settings {
-    ..world.advised(),
-    confirm_rounds,
-    collision_limit: 5 + @collision_limit,
-    check_interval: max(50, 5 * confirm_rounds) + @check_interval,
-    trusted_rewards: 30 + @trusted_rewards,
-  }
-}
-
 data Group { early: UpTo20, late: UpTo20, spare_options: UpTo20, seed: u32 }
 
-fn Group.world(self) -> World {
-  options = 2 + @early + @late + @spare_options
-  World.new(List.filled_by(options, option => F64(option)), @seed, :spread(1.0))
-}
+fn Group.options(self) -> Size { 2 + @early + @late + @spare_options }
 
 // The seed is drawn too, so the limits on rounds are far beyond what an unlucky run needs.
 fn Group.expect_to_settle_and_move_up(self, settings: Settings) {
-  var world = @world()
+  var world = rising_world(@options(), @seed)
   for arrivals in [2 + @early, @late] {
     world.join(arrivals, settings)
     _ = world.run(settings.explore_rounds)
@@ -99,7 +72,7 @@ test "with any advised settings, agents that arrive in two waves settle and move
   margins: Margins,
   group: Group,
 ) {
-  group.expect_to_settle_and_move_up(margins.settings(group.world()))
+  group.expect_to_settle_and_move_up(margins.settings(group.options()))
 }
 
 test "they also do with any advised window and stale age" (
@@ -108,7 +81,7 @@ test "they also do with any advised window and stale age" (
   window_margin: UpTo80?,
   age_margin: u16?,
 ) {
-  settings = margins.settings(group.world())
+  settings = margins.settings(group.options())
   least_age = 3 * settings.options * settings.check_interval
   window = window_margin.map(margin => 50 + margin)
   stale_age = age_margin.map(margin => least_age + Int(margin))
@@ -118,8 +91,8 @@ test "they also do with any advised window and stale age" (
 test "at the tightest advised settings, a large group is unsettled in under 1 round in 100" {
   var total = 0.0
   for seed in 0..10 {
-    var world = World.new(List.filled_by(30, option => F64(option)), seed, :spread(1.0))
-    settings = Settings { ..world.advised(), check_interval: 50, collision_limit: 5 }
+    var world = rising_world(30, seed)
+    settings = Settings { ..advised(30), check_interval: 50, collision_limit: 5 }
     world.join(30, settings)
     _ = world.run(settings.explore_rounds + 3000)
     total += world.run_and_watch(5000)
@@ -129,15 +102,15 @@ test "at the tightest advised settings, a large group is unsettled in under 1 ro
 }
 
 test "a large group settles even if confirming takes many rounds" {
-  var world = World.new(List.filled_by(30, option => F64(option)), each(0..5), :spread(1.0))
-  settings = Settings { ..world.advised(), confirm_rounds: 20 }
+  var world = rising_world(30, each(0..5))
+  settings = Settings { ..advised(30), confirm_rounds: 20 }
   world.join(30, settings)
   _ = world.run(settings.explore_rounds + 2000)
   expect world.held().size == 30 and world.is_shared_out()
 }
 
 test "frequent checks seldom unseat agents, but make a sixth of all choices collide" {
-  settings = Settings { ..advised, check_interval: 2 }
+  settings = Settings { ..advised(6), check_interval: 2 }
   expect unsettled_share(settings) < 0.001
 
   var world = full_house(settings, 0)
@@ -145,16 +118,16 @@ test "frequent checks seldom unseat agents, but make a sixth of all choices coll
 }
 
 test "with a low collision limit, other agents' checks unseat an agent" {
-  expect 0.33 < unsettled_share(Settings { ..advised, collision_limit: 1 }) < 0.43
-  expect 0.005 < unsettled_share(Settings { ..advised, collision_limit: 2 }) < 0.02
+  expect 0.33 < unsettled_share(Settings { ..advised(6), collision_limit: 1 }) < 0.43
+  expect 0.005 < unsettled_share(Settings { ..advised(6), collision_limit: 2 }) < 0.02
 }
 
 test "with one confirming round, agents take options whose holders are away on a check" {
-  expect 0.003 < unsettled_share(Settings { ..advised, confirm_rounds: 1 }) < 0.015
+  expect 0.003 < unsettled_share(Settings { ..advised(6), confirm_rounds: 1 }) < 0.015
 }
 
 test "when confirming outlasts the wait between checks, agents are slow to move up" {
-  runs = runs_that_move_up(Settings { ..advised, confirm_rounds: 300 }, 5000, out_of: 100)
+  runs = runs_that_move_up(Settings { ..advised(6), confirm_rounds: 300 }, 5000, out_of: 100)
   expect 75 <= runs <= 90
 }
 

@@ -1,11 +1,12 @@
 // Groups on other kinds of options, with the default settings and the advised exploring.
 
+import ./advice { advised }
 import ./world { World }
 
 // Has some agents join together, and expects them to take the best options. One of them then
 // leaves, and the rest should move up. Each of the two gets the same number of rounds.
 fn expect_to_settle_and_move_up(edit world: World, count: Size, rounds: Size) {
-  settings = world.advised()
+  settings = advised(world.means.size)
   world.join(count, settings)
   _ = world.run(settings.explore_rounds + rounds)
   expect world.is_at_its_best()
@@ -27,7 +28,7 @@ test "agents share out options that all pay the same on average" {
 
 test "agents on options that always pay the same never collide again" {
   var world = World.new(List.filled(6, each(-1.0, 0.0, 0.1)), each(0..5), :spread(0.0))
-  world.join(each(2, 6), world.advised())
+  world.join(each(2, 6), advised(6))
   _ = world.run(1200 + 1000)
   expect world.is_shared_out() and world.run(2000) == 0.0
 }
@@ -57,7 +58,7 @@ test "agents share out two or three options" {
 
 test "one agent takes the only option" {
   var world = World.new([-1.0], 0, :spread(1.0))
-  world.join(1, world.advised())
+  world.join(1, advised(1))
   expect world.run(1000) == 0.0 and world.held() == [0]
 }
 
@@ -70,7 +71,7 @@ test "agents share out many options" {
 
 test "options that are too close to tell apart are still shared out" {
   var world = World.new([0.5, 0.52, 0.54, 0.56, 0.58, 0.6], each(0..10))
-  world.join(each(2, 4, 6), world.advised())
+  world.join(each(2, 4, 6), advised(6))
   _ = world.run(1200 + 2000)
   expect world.is_shared_out()
 }
@@ -79,7 +80,7 @@ test "options that are too close to tell apart are still shared out" {
 test "agents that arrive one by one end up on different options" {
   options = each(2, 3, 6)
   var world = World.new(ladder(options), each(0..10), :spread(1.0))
-  settings = world.advised()
+  settings = advised(options)
   gap = each(1, settings.explore_rounds / 2, settings.explore_rounds + 100)
   for _ in 0..options {
     world.join(1, settings)

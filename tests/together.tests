@@ -1,21 +1,17 @@
 // Several agents act in the same rounds. The seeds are fixed, so each test always plays the same.
 
 import chairs { Settings }
-import ./world { World }
+import ./advice { advised }
+import ./world { World, six_chances }
 
-// From best to worst, the options are 3, 1, 5, 0, 4 and 2.
-const chances = [0.45, 0.8, 0.1, 0.95, 0.25, 0.62]
 const best_first = [3, 1, 5, 0, 4, 2]
-
-// README.md advises 200 rounds of exploring for each option.
-const advised = Settings { options: 6, explore_rounds: 1200 }
 const thorough = Settings { options: 6, explore_rounds: 4000 }
 
 fn best(count: Size) -> List<Int> { best_first[..count].sorted() }
 
 test "agents count each other, and settle on the best options" {
   count = each(1..=6)
-  var world = World.new(chances, each(0..10))
+  var world = World.new(six_chances, each(0..10))
   world.join(count, thorough)
   _ = world.run(thorough.explore_rounds + 1000)
   expect world.agents.all(agent => agent.estimated_agents() == count)
@@ -24,31 +20,31 @@ test "agents count each other, and settle on the best options" {
 
 test "with the advised exploring, agents count nearly right, and still settle on the best options" {
   count = each(1..=6)
-  var world = World.new(chances, each(0..20))
-  world.join(count, advised)
-  _ = world.run(advised.explore_rounds + 1000)
+  var world = World.new(six_chances, each(0..20))
+  world.join(count, advised(6))
+  _ = world.run(advised(6).explore_rounds + 1000)
   expect world.agents.all(agent => (agent.estimated_agents() - count).abs() <= 1)
   expect world.held() == best(count)
 }
 
 test "agents that count too few rivals still end up on different options" {
-  var world = World.new(chances, each(0..30))
-  world.join(6, Settings { ..advised, explore_rounds: 2 })
+  var world = World.new(six_chances, each(0..30))
+  world.join(6, Settings { ..advised(6), explore_rounds: 2 })
   _ = world.run(2000)
   expect world.held() == best(6)
 }
 
 test "with too many agents, the extra ones keep looking" {
-  var world = World.new(chances, each(0..10))
-  world.join(8, Settings { ..advised, explore_rounds: 500 })
+  var world = World.new(six_chances, each(0..10))
+  world.join(8, Settings { ..advised(6), explore_rounds: 500 })
   _ = world.run(3000)
   expect world.held() == best(6)
   expect world.agents.count(agent => agent.phase() == :seeking) == 2
 }
 
 test "when an agent leaves, the others move up" {
-  settings = each(advised, thorough)
-  var world = World.new(chances, each(0..10))
+  settings = each(advised(6), thorough)
+  var world = World.new(six_chances, each(0..10))
   world.join(4, settings)
   _ = world.run(settings.explore_rounds + 1000)
   leaver = each(best_first[..3])
@@ -58,8 +54,8 @@ test "when an agent leaves, the others move up" {
 }
 
 test "a latecomer takes the best free option, and unseats nobody" {
-  settings = each(advised, thorough)
-  var world = World.new(chances, each(0..20))
+  settings = each(advised(6), thorough)
+  var world = World.new(six_chances, each(0..20))
   world.join(3, settings)
   _ = world.run(settings.explore_rounds + 1000)
   before = world.agents.map(agent => agent.held_option())
@@ -70,8 +66,8 @@ test "a latecomer takes the best free option, and unseats nobody" {
 }
 
 test "a latecomer finds the best option when it's vacated, though it has hardly seen it pay" {
-  settings = each(advised, thorough)
-  var world = World.new(chances, each(0..20))
+  settings = each(advised(6), thorough)
+  var world = World.new(six_chances, each(0..20))
   world.join(1, settings)
   _ = world.run(settings.explore_rounds + 100)
   world.join(1, settings)
@@ -82,8 +78,8 @@ test "a latecomer finds the best option when it's vacated, though it has hardly 
 }
 
 test "settled agents seldom collide, and their checks unseat nobody" {
-  settings = each(advised, thorough)
-  var world = World.new(chances, each(0..10))
+  settings = each(advised(6), thorough)
+  var world = World.new(six_chances, each(0..10))
   world.join(5, settings)
   _ = world.run(settings.explore_rounds + 1000)
   before = world.agents.map(agent => agent.held_option())
@@ -94,8 +90,8 @@ test "settled agents seldom collide, and their checks unseat nobody" {
 test "agents that settle together on little data seldom take an absent holder's option" {
   var unseated = 0
   for seed in 0..40 {
-    var world = World.new(chances, seed)
-    world.join(4, Settings { ..advised, explore_rounds: 2 })
+    var world = World.new(six_chances, seed)
+    world.join(4, Settings { ..advised(6), explore_rounds: 2 })
     for _ in 0..2000 {
       holders = world.held().size
       _ = world.run(1)

@@ -1,12 +1,12 @@
 // Groups whose agents are asked to check options. The seeds are fixed.
 
 import chairs { Agent }
-import ./world { World, ask }
+import ./advice { advised }
+import ./world { World, ask, rising_world, six_chances }
 
-// Each option pays 1 more than the one before, on average.
 fn settled_group(count: Size, options: Size, seed: Int) -> World {
-  var world = World.new(List.filled_by(options, option => F64(option)), seed, :spread(1.0))
-  world.join(count, world.advised())
+  var world = rising_world(options, seed)
+  world.join(count, advised(options))
   expect world.reaches(now => now.is_at_its_best(), 30_000)
   world
 }
@@ -101,8 +101,8 @@ test "a stray request in each check interval leaves a group settled, and it stil
 
 // Some agents on six options that pay 1 or 0, long after exploring.
 fn group_on_six(count: Size, seed: Int) -> World {
-  var world = World.new([0.45, 0.8, 0.1, 0.95, 0.25, 0.62], seed)
-  world.join(count, world.advised())
+  var world = World.new(six_chances, seed)
+  world.join(count, advised(6))
   _ = world.run(1200 + 20_000)
   world
 }

@@ -21,9 +21,12 @@ pub fn World.new(means: [F64], seed: Int, noise: Noise = :one_or_zero) -> World 
   World { means, noise, rng: random.new(seed) }
 }
 
-// The default settings, with as much exploring as README.md advises.
-pub fn World.advised(self) -> Settings {
-  Settings { options: @means.size, explore_rounds: 200 * @means.size }
+// Each option's chance of paying 1. From best to worst, they're 3, 1, 5, 0, 4 and 2.
+pub const six_chances = [0.45, 0.8, 0.1, 0.95, 0.25, 0.62]
+
+// Each option pays 1 more than the one before, on average.
+pub fn rising_world(options: Size, seed: Int) -> World {
+  World.new(List.filled_by(options, option => F64(option)), seed, :spread(1.0))
 }
 
 pub fn World.join(edit self, count: Size, settings: Settings) {
