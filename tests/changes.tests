@@ -7,13 +7,6 @@ import ./world { World, six_chances }
 
 const forgets = Settings { ..advised(6), window: 100, stale_age: 2000 }
 
-fn played(means: [F64], count: Size, settings: Settings, rounds: Size, seed: Int) -> World {
-  var world = World.new(means, seed)
-  world.join(count, settings)
-  _ = world.run(rounds)
-  world
-}
-
 // A group's percentage of what the best options would pay, if nothing changes, if the best option
 // stops paying, and if the worst one becomes the best.
 data Scores { steady: F64 = 0.0, drop: F64 = 0.0, rise: F64 = 0.0 }
@@ -41,7 +34,8 @@ fn mean_scores(worlds: [World], rounds: Size) -> Scores {
 
 // Three agents on six options, over a hundred runs.
 fn scores_on_six(settings: Settings) -> Scores {
-  mean_scores(List.filled_by(100, seed => played(six_chances, 3, settings, 20_000, seed)), 10_000)
+  worlds = List.filled_by(100, seed => World.new(six_chances, seed).with_group(3, settings, 18_800))
+  mean_scores(worlds, 10_000)
 }
 
 fn expect_about(scores: Scores, expected: (F64, F64, F64)) {
@@ -79,14 +73,14 @@ test "on forty options, the stale age has to be longer" {
 
   means = List.filled_by(40, option => 0.05 + 0.9 * F64(option) / 39.0)
   settings = Settings { ..advised(40), window, stale_age }
-  worlds = List.filled_by(4, seed => played(means, 10, settings, 108_000, seed))
+  worlds = List.filled_by(4, seed => World.new(means, seed).with_group(10, settings, 100_000))
   expect_about(mean_scores(worlds, 50_000), expected)
 }
 
 test "six agents that forget each hold an option of their own in 99 rounds of 100" {
   var total = 0.0
   for seed in 0..20 {
-    var world = played(six_chances, 6, forgets, 10_000, seed)
+    var world = World.new(six_chances, seed).with_group(6, forgets, 8800)
     total += world.run_and_watch(10_000)
   }
 
@@ -98,7 +92,7 @@ test "six agents that forget each hold an option of their own in 99 rounds of 10
 fn share_at_its_best(count: Size, settings: Settings) -> F64 {
   var rounds = 0
   for seed in 0..20 {
-    var world = played(six_chances, count, settings, 10_000, seed)
+    var world = World.new(six_chances, seed).with_group(count, settings, 8800)
     expect world.run_and_watch(2000) < 0.01
     world.remove_best_placed()
     _ = world.run(3000)
@@ -130,7 +124,8 @@ test "with short memories, agents stay on different options, but often on the wr
 
 test "an option that fails for a while is left, and only a stale age brings the agent back" {
   (stale_age, held) = each((none, [1]), (some(2000), [3]))
-  var world = played(six_chances, 1, Settings { ..forgets, stale_age }, 20_000, each(0..5))
+  settings = Settings { ..forgets, stale_age }
+  var world = World.new(six_chances, each(0..5)).with_group(1, settings, 18_800)
   world.means[3] = 0.0
   _ = world.run(500)
   world.means[3] = six_chances[3]

@@ -17,18 +17,12 @@ fn World.best_holder(self) -> Size? { @agents.find_where(agent => agent.held_opt
 
 fn World.has_best_taken(self) -> Bool { @best_holder() is not none }
 
-// The agents start together, explore, and play 20,000 more rounds.
-fn World.start(edit self, count: Size, settings: Settings) {
-  @join(count, settings)
-  _ = @run(settings.explore_rounds + 20_000)
-}
-
 // Over ten runs of 100,000 rounds, under 1 round in 100 is unsettled, or leaves the best vacant.
 fn expect_to_rest(count: Size, settings: Settings, favorite_bonus: F64 = 0.0) {
   var unsettled = 0.0, vacant = 0
   for seed in 0..10 {
-    var world = World { ..tied_world(settings.options, seed), favorite_bonus }
-    world.start(count, settings)
+    empty = World { ..tied_world(settings.options, seed), favorite_bonus }
+    var world = empty.with_group(count, settings, 20_000)
     for _ in 0..100_000 {
       unsettled += world.run_and_watch(1)
       if not world.has_best_taken() { vacant += 1 }
@@ -60,9 +54,7 @@ test "with a long confirmation, someone still takes the option that all want" {
 }
 
 fn fifty_on_a_ladder(seed: Int, confirm_rounds: Size = 3) -> World {
-  var world = rising_world(200, seed)
-  world.start(50, Settings { ..advised(200), confirm_rounds })
-  world
+  rising_world(200, seed).with_group(50, Settings { ..advised(200), confirm_rounds }, 20_000)
 }
 
 // For each agent, a round of its own below `period`.
@@ -141,8 +133,8 @@ test "a vacancy that every agent keeps being asked for is taken, despite a long 
 }
 
 test "a stray request in each check interval doesn't keep a large group from a vacancy" {
-  var world = tied_world(50, each(0..5))
-  world.start(50, Settings { ..advised(50), confirm_rounds: 20 })
+  settings = Settings { ..advised(50), confirm_rounds: 20 }
+  var world = tied_world(50, each(0..5)).with_group(50, settings, 20_000)
   for best_leaves in [false, true] {
     if best_leaves { world.remove_best_placed() }
     turns = world.draw_turns(100)
@@ -175,10 +167,7 @@ data Crowd { count: Large, spare_options: UpTo20, better: Few, has_favorites: Bo
 fn Crowd.explored(self, margins: Margins) -> World {
   var world = tied_world(@count + @spare_options, @seed, @better)
   if @has_favorites { world.favorite_bonus = 0.5 }
-  settings = margins.settings(world.means.size)
-  world.join(@count, settings)
-  _ = world.run(settings.explore_rounds)
-  world
+  world.with_group(@count, margins.settings(world.means.size), 0)
 }
 
 // The seed is drawn too, so the limits are far beyond what an unlucky run needs.

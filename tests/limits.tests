@@ -5,19 +5,12 @@ import chairs { Settings }
 import ./advice { Margins, UpTo20, UpTo80, advised }
 import ./world { World, rising_world, six_chances }
 
-// Six agents on six options, long after exploring.
-fn full_house(settings: Settings, seed: Int) -> World {
-  var world = World.new(six_chances, seed)
-  world.join(6, settings)
-  _ = world.run(settings.explore_rounds + 3000)
-  world
-}
-
-// The share of rounds in which one of those agents has no option to itself, over ten runs.
+// The share of rounds in which one of six agents on six options has no option to itself, over ten
+// runs.
 fn unsettled_share(settings: Settings) -> F64 {
   var total = 0.0
   for seed in 0..10 {
-    var world = full_house(settings, seed)
+    var world = World.new(six_chances, seed).with_group(6, settings, 3000)
     total += world.run_and_watch(5000)
   }
 
@@ -28,7 +21,7 @@ fn unsettled_share(settings: Settings) -> F64 {
 fn runs_that_move_up(settings: Settings, rounds: Size, out_of: Size) -> Size {
   var runs = 0
   for seed in 0..out_of {
-    var world = full_house(settings, seed)
+    var world = World.new(six_chances, seed).with_group(6, settings, 3000)
     world.remove_best_placed()
     _ = world.run(rounds)
     if world.is_at_its_best() { runs += 1 }
@@ -91,10 +84,8 @@ test "they also do with any advised window and stale age" (
 test "at the tightest advised settings, a large group is unsettled in under 1 round in 100" {
   var total = 0.0
   for seed in 0..10 {
-    var world = rising_world(30, seed)
     settings = Settings { ..advised(30), check_interval: 50, collision_limit: 5 }
-    world.join(30, settings)
-    _ = world.run(settings.explore_rounds + 3000)
+    var world = rising_world(30, seed).with_group(30, settings, 3000)
     total += world.run_and_watch(5000)
   }
 
@@ -102,10 +93,8 @@ test "at the tightest advised settings, a large group is unsettled in under 1 ro
 }
 
 test "a large group settles even if confirming takes many rounds" {
-  var world = rising_world(30, each(0..5))
   settings = Settings { ..advised(30), confirm_rounds: 20 }
-  world.join(30, settings)
-  _ = world.run(settings.explore_rounds + 2000)
+  var world = rising_world(30, each(0..5)).with_group(30, settings, 2000)
   expect world.held().size == 30 and world.is_shared_out()
 }
 
@@ -113,7 +102,7 @@ test "frequent checks seldom unseat agents, but make a sixth of all choices coll
   settings = Settings { ..advised(6), check_interval: 2 }
   expect unsettled_share(settings) < 0.001
 
-  var world = full_house(settings, 0)
+  var world = World.new(six_chances, 0).with_group(6, settings, 3000)
   expect 0.14 < world.run(5000) < 0.19
 }
 
@@ -135,9 +124,8 @@ test "when confirming outlasts the wait between checks, agents are slow to move 
 fn runs_that_find_the_best(trusted_rewards: Size) -> Size {
   var runs = 0
   for seed in 0..20 {
-    var world = World.new([0.3, 0.6], seed)
-    world.join(1, Settings { options: 2, explore_rounds: 2, trusted_rewards })
-    _ = world.run(20_000)
+    settings = Settings { options: 2, explore_rounds: 2, trusted_rewards }
+    world = World.new([0.3, 0.6], seed).with_group(1, settings, 19_998)
     if world.is_at_its_best() { runs += 1 }
   }
 

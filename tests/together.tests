@@ -11,42 +11,34 @@ fn best(count: Size) -> List<Int> { best_first[..count].sorted() }
 
 test "agents count each other, and settle on the best options" {
   count = each(1..=6)
-  var world = World.new(six_chances, each(0..10))
-  world.join(count, thorough)
-  _ = world.run(thorough.explore_rounds + 1000)
+  world = World.new(six_chances, each(0..10)).with_group(count, thorough, 1000)
   expect world.agents.all(agent => agent.estimated_agents() == count)
   expect world.held() == best(count)
 }
 
 test "with the advised exploring, agents count nearly right, and still settle on the best options" {
   count = each(1..=6)
-  var world = World.new(six_chances, each(0..20))
-  world.join(count, advised(6))
-  _ = world.run(advised(6).explore_rounds + 1000)
+  world = World.new(six_chances, each(0..20)).with_group(count, advised(6), 1000)
   expect world.agents.all(agent => (agent.estimated_agents() - count).abs() <= 1)
   expect world.held() == best(count)
 }
 
 test "agents that count too few rivals still end up on different options" {
-  var world = World.new(six_chances, each(0..30))
-  world.join(6, Settings { ..advised(6), explore_rounds: 2 })
-  _ = world.run(2000)
+  settings = Settings { options: 6, explore_rounds: 2 }
+  world = World.new(six_chances, each(0..30)).with_group(6, settings, 1998)
   expect world.held() == best(6)
 }
 
 test "with too many agents, the extra ones keep looking" {
-  var world = World.new(six_chances, each(0..10))
-  world.join(8, Settings { ..advised(6), explore_rounds: 500 })
-  _ = world.run(3000)
+  settings = Settings { options: 6, explore_rounds: 500 }
+  world = World.new(six_chances, each(0..10)).with_group(8, settings, 2500)
   expect world.held() == best(6)
   expect world.agents.count(agent => agent.phase() == :seeking) == 2
 }
 
 test "when an agent leaves, the others move up" {
   settings = each(advised(6), thorough)
-  var world = World.new(six_chances, each(0..10))
-  world.join(4, settings)
-  _ = world.run(settings.explore_rounds + 1000)
+  var world = World.new(six_chances, each(0..10)).with_group(4, settings, 1000)
   leaver = each(best_first[..3])
   world.agents.retain(agent => agent.held_option() != leaver)
   _ = world.run(3000)
@@ -55,9 +47,7 @@ test "when an agent leaves, the others move up" {
 
 test "a latecomer takes the best free option, and unseats nobody" {
   settings = each(advised(6), thorough)
-  var world = World.new(six_chances, each(0..20))
-  world.join(3, settings)
-  _ = world.run(settings.explore_rounds + 1000)
+  var world = World.new(six_chances, each(0..20)).with_group(3, settings, 1000)
   before = world.agents.map(agent => agent.held_option())
   world.join(1, settings)
   _ = world.run(settings.explore_rounds + 3000)
@@ -67,9 +57,7 @@ test "a latecomer takes the best free option, and unseats nobody" {
 
 test "a latecomer finds the best option when it's vacated, though it has hardly seen it pay" {
   settings = each(advised(6), thorough)
-  var world = World.new(six_chances, each(0..20))
-  world.join(1, settings)
-  _ = world.run(settings.explore_rounds + 100)
+  var world = World.new(six_chances, each(0..20)).with_group(1, settings, 100)
   world.join(1, settings)
   _ = world.run(settings.explore_rounds + 1000)
   _ = world.agents.remove(0)
@@ -79,9 +67,7 @@ test "a latecomer finds the best option when it's vacated, though it has hardly 
 
 test "settled agents seldom collide, and their checks unseat nobody" {
   settings = each(advised(6), thorough)
-  var world = World.new(six_chances, each(0..10))
-  world.join(5, settings)
-  _ = world.run(settings.explore_rounds + 1000)
+  var world = World.new(six_chances, each(0..10)).with_group(5, settings, 1000)
   before = world.agents.map(agent => agent.held_option())
   expect world.run(5000) < 0.03
   expect world.agents.map(agent => agent.held_option()) == before

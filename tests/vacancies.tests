@@ -99,18 +99,10 @@ test "a stray request in each check interval leaves a group settled, and it stil
   expect world.is_at_its_best()
 }
 
-// Some agents on six options that pay 1 or 0, long after exploring.
-fn group_on_six(count: Size, seed: Int) -> World {
-  var world = World.new(six_chances, seed)
-  world.join(count, advised(6))
-  _ = world.run(1200 + 20_000)
-  world
-}
-
 test "an agent that's asked for a neighbor's option in every round leaves the group settled" {
   var unsettled = 0.0
   for seed in 0..20 {
-    var world = group_on_six(3, seed)
+    var world = World.new(six_chances, seed).with_group(3, advised(6), 20_000)
     option = world.agents[1].held_option() else panic("the group has settled")
     for _ in 0..10_000 {
       ask(edit world.agents[0], option)
@@ -125,7 +117,7 @@ test "six agents mostly stay settled, however often they get stray requests" {
   (gap, limit) = each((5, 0.01), (1, 0.1))
   var total = 0.0
   for seed in 0..20 {
-    var world = group_on_six(6, seed)
+    var world = World.new(six_chances, seed).with_group(6, advised(6), 20_000)
     total += run_with_stray_requests(edit world, 10_000, gap)
   }
 

@@ -33,6 +33,14 @@ pub fn World.join(edit self, count: Size, settings: Settings) {
   for _ in 0..count { @agents.push(Agent.new(settings)) }
 }
 
+// The world once some agents have joined together, explored, and played some more rounds.
+pub fn World.with_group(take self, count: Size, settings: Settings, more_rounds: Size) -> World {
+  var world = self
+  world.join(count, settings)
+  _ = world.run(settings.explore_rounds + more_rounds)
+  world
+}
+
 fn World.draw_reward(edit self, option: Size) -> F64 {
   match @noise {
     :one_or_zero => if @rng.chance(@means[option]) { 1.0 } else { 0.0 }
