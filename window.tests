@@ -4,10 +4,10 @@ fn window_of(capacity: Positive, rewards: [F64]) -> Window {
   window
 }
 
-type Few = Int where 1 <= it <= 8
+type OneToEight = Int where 1 <= it <= 8
 
 test "the mean of whole numbers is exactly the latest ones' total over their count" (
-  capacity: Few,
+  capacity: OneToEight,
   numbers: List<i16>,
 ) {
   rewards = numbers.map(number => F64(number))
@@ -23,7 +23,7 @@ test "the mean of whole numbers is exactly the latest ones' total over their cou
 const extremes = [F64.max_value(), -F64.max_value(), 1e300, -1e17, 0.1, 1.0, 0.0, 1e-300, 5e-324]
 
 test "whatever came before, a mean is off by no more than its own rewards' rounding" (
-  capacity: Few,
+  capacity: OneToEight,
   picks: List<u8>,
 ) {
   rewards = picks.map(pick => extremes[Int(pick) % extremes.size])

@@ -38,12 +38,12 @@ test "with the defaults, a large group that all wants one option comes to rest" 
   expect_to_rest(count, advised(count))
 }
 
-test "it also does with the shortest advised interval and the lowest advised collision limit" {
+test "a crowd that wants one option rests at the least advised interval and collision limit" {
   set_time_limit(120s)
   expect_to_rest(30, Settings { ..advised(30), check_interval: 50, collision_limit: 5 })
 }
 
-test "it also does if each agent has a favorite of its own among the other options" {
+test "a crowd that wants one option rests if each agent has its own favorite among the others" {
   set_time_limit(120s)
   expect_to_rest(100, advised(200), favorite_bonus: 0.5)
 }
@@ -160,9 +160,15 @@ test "with no requests, a large group still takes a vacancy soon" {
 }
 
 type Large = Int where 12 <= it <= 60
-type Few = Int where 1 <= it <= 4
+type OneToFour = Int where 1 <= it <= 4
 
-data Crowd { count: Large, spare_options: UpTo20, better: Few, has_favorites: Bool, seed: u32 }
+data Crowd {
+  count: Large,
+  spare_options: UpTo20,
+  better: OneToFour,
+  has_favorites: Bool,
+  seed: u32,
+}
 
 fn Crowd.explored(self, margins: Margins) -> World {
   var world = tied_world(@count + @spare_options, @seed, @better)
@@ -185,7 +191,7 @@ test "with any advised settings, a crowd that wants the same few options rests, 
 
 type Period = Int where 1 <= it <= 200
 
-test "a crowd also rests and takes the best option if all are asked for it, however often" (
+test "a crowd rests and takes the best option if all are asked for it, however often" (
   margins: Margins,
   crowd: Crowd,
   period: Period,

@@ -68,7 +68,7 @@ test "with any advised settings, agents that arrive in two waves settle and move
   group.expect_to_settle_and_move_up(margins.settings(group.options()))
 }
 
-test "they also do with any advised window and stale age" (
+test "with any advised window and stale age, agents that arrive in two waves settle and move up" (
   margins: Margins,
   group: Group,
   window_margin: UpTo80?,

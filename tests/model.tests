@@ -285,17 +285,17 @@ fn expect_the_same_life(settings: Settings, seed: Int, request_chance: F64) {
   }
 }
 
-type Few = Int where 1 <= it <= 6
+type OneToSix = Int where 1 <= it <= 6
 
 test "an agent makes every choice that a plain model does" (
-  options: Few,
-  confirm_rounds: Few,
-  collision_limit: Few,
-  trusted_rewards: Few,
-  exploring: Few,
-  interval: Few,
-  window: Few?,
-  staleness: Few?,
+  options: OneToSix,
+  confirm_rounds: OneToSix,
+  collision_limit: OneToSix,
+  trusted_rewards: OneToSix,
+  exploring: OneToSix,
+  interval: OneToSix,
+  window: OneToSix?,
+  staleness: OneToSix?,
   seed: u32,
 ) {
   settings = Settings {
