@@ -12,6 +12,7 @@ import ./rewards { Tally }
 import ./search { Search }
 import ./seat { Seat }
 import ./settings
+import ./waits
 import ./window { is_among, is_mean_of }
 
 pub type Interval = settings.Interval
@@ -67,7 +68,7 @@ pub type Agent {
   claim if @chosen is some(option) { option < @settings.options }
   claim @state.fits(@settings, @chosen)
   claim if @state is :settled(seat) {
-    seat.longest_delay == crowd.longest_delay(@census.agents(@settings.options), @settings)
+    seat.longest_delay == waits.longest_delay(@census.agents(@settings.options), @settings)
   }
 
 // Whether a state names only options that exist, and agrees with the round's choice.
@@ -213,7 +214,7 @@ fn Agent.note_reward(edit self, option: Size) {
   match edit @state {
     :exploring => @note_explored(collided: false)
     :seeking(search) => if search.note_reward(@settings.confirm_rounds) {
-      @state = :settled(Seat.new(option, crowd.longest_delay(@estimated_agents(), @settings)))
+      @state = :settled(Seat.new(option, waits.longest_delay(@estimated_agents(), @settings)))
     }
     :settled(seat) => seat.note_reward(@tallies, @settings)
   }

@@ -1,7 +1,5 @@
 // Estimates how many agents share the options, from how often one of them collides while all of
-// them choose at random, and works out how far so many have to spread their checks.
-
-import ./settings { Positive, Settings }
+// them choose at random.
 
 // The rounds that an agent has spent exploring, and how many of them were collisions.
 pub type Census { pub readonly rounds: Size = 0, pub readonly collisions: Size = 0 }
@@ -39,22 +37,4 @@ pub fn Census.agents(self, options: Size) -> Size {
   }
 
   options
-}
-
-// The most rounds by which an agent delays a check of an option that all of its rivals may want.
-// It grows with their number, so that a group of any size checks one option at about the same rate.
-pub fn longest_delay(agents: Positive, settings: Settings) -> Size {
-  // So few agents seldom get in each other's way, unless their checks are longer or more frequent
-  // than the defaults make them.
-  if agents <= 10 and settings.confirm_rounds <= 3 and settings.check_interval >= 100 { return 0 }
-
-  // With this many rounds for each rival, about half of the checks of a vacancy go undisturbed.
-  to_confirm = 3 * settings.confirm_rounds
-
-  // With this many, checks unseat a holder only a few times in a million rounds, for any advised
-  // limit. It's 9 at the default one.
-  to_spare_holder = 600 / settings.collision_limit / settings.collision_limit
-
-  // No agent lives for more rounds than a Size holds, so a longer delay would be no different.
-  Int(min(i128(agents - 1) * max(to_confirm, to_spare_holder), 1 << 56))
 }

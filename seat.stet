@@ -3,6 +3,7 @@
 import ./rewards { Tally }
 import ./settings { Settings }
 import ./trial { Trial }
+import ./waits { draw_own_delay, draw_request_delay, draw_wait }
 
 pub type Seat {
   pub readonly option: Size,
@@ -70,12 +71,7 @@ pub fn Seat.choose(
     }
   }
 
-  // Each wait is random, or agents that settled together would leave their options together, and
-  // collide on the same vacancy every time.
-  if @rounds_until_check is none {
-    early_by = Int(random % u64(settings.check_interval / 2 + 1))
-    @rounds_until_check = settings.check_interval - early_by
-  }
+  if @rounds_until_check is none { @rounds_until_check = draw_wait(random, settings) }
 
   @option
 }
@@ -84,8 +80,7 @@ pub fn Seat.choose(
 fn Seat.take_request(edit self, random: u64) -> Size? {
   proved require @requested is not none
 
-  // Every rival may have heard the same news.
-  if @request_delay is none { @request_delay = draw_delay(random, @longest_delay) }
+  if @request_delay is none { @request_delay = draw_request_delay(random, @longest_delay) }
   if not @can_leave_after(@request_delay) { return none }
   @request_delay = none
   @rounds_until_check = none
@@ -106,10 +101,7 @@ fn Seat.take_own_turn(
   if @own_delay is not none and not @can_leave_after(@own_delay) { return none }
   candidates = @worth_checking(tallies, now, settings)
   if @own_delay is none {
-    // Checks that are shared among several options crowd each of them less, and the wait has
-    // already spread them over an interval.
-    share = if candidates.is_empty() { 0 } else { @longest_delay / candidates.size }
-    @own_delay = draw_delay(random, max(share - settings.check_interval, 0))
+    @own_delay = draw_own_delay(random, @longest_delay, candidates.size, settings)
   }
 
   if not @can_leave_after(@own_delay) { return none }
@@ -119,12 +111,6 @@ fn Seat.take_own_turn(
 }
 
 fn Seat.can_leave_after(self, delay: Size?) -> Bool { delay == 0 and @can_leave() }
-
-// A delay that takes a random number lasts at least a round, so that the same number doesn't also
-// pick the option to check.
-fn draw_delay(random: u64, longest: Size) -> Size {
-  if longest == 0 { 0 } else { 1 + Int(random % u64(longest)) }
-}
 
 // The other options that look better than the held one, or that the agent can't judge.
 fn Seat.worth_checking(self, tallies: [Tally], now: Size, settings: Settings) -> List<Size> {
