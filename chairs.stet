@@ -10,7 +10,7 @@ must only panic explicitly
 import ./crowd { Census }
 import ./rewards { Tally }
 import ./search { Search }
-import ./seat { Seat }
+import ./seat { Seat, Stay }
 import ./settings
 import ./waits
 import ./window { is_among, is_mean_of }
@@ -80,17 +80,7 @@ spec fn State.fits(self, settings: Settings, chosen: Size?) -> Bool {
         and (if search.trial is some(trial) { trial.option < settings.options })
         and (chosen is none or chosen == search.trial?.option)
     }
-    :settled(seat) => {
-      seat.option < settings.options
-        and seat.collisions_in_a_row < settings.collision_limit
-        and (if seat.check is some(trial) {
-          trial.option < settings.options and trial.option != seat.option
-        })
-        and (if seat.requested is some(option) {
-          option < settings.options and option != seat.option
-        })
-        and (chosen is none or chosen == seat.in_use())
-    }
+    :settled(seat) => seat.fits(settings) and (chosen is none or chosen == seat.in_use())
   }
 }
 
@@ -248,15 +238,15 @@ pub fn Agent.request_check(edit self, option: Size) fails RequestRefusal {
   claim if fails { identical(self, old self) }
 
   // Asking again never puts a check off.
-  claim @request_delay() == (old self).request_delay()
-    and @is_just_back() == (old self).is_just_back()
+  claim @stay().request_delay() == (old self).stay().request_delay()
+    and @stay().is_just_back == (old self).stay().is_just_back
 
   // Asking isn't a round, and changes no report.
   claim identical(self, Agent { ..old self, state: @state })
   claim @phase() == (old self).phase() and @held_option() == (old self).held_option()
   claim @collisions_in_a_row() == (old self).collisions_in_a_row()
 
-  if edit @state is :settled(seat) and seat.check is none {
+  if edit @state is :settled(seat) and seat.activity is :staying(_) {
     if option == seat.option { fail :already_held }
     seat.request_check(option)
   } else {
@@ -268,7 +258,7 @@ pub fn Agent.phase(self) -> Phase {
   match @state {
     :exploring => :exploring
     :seeking(_) => :seeking
-    :settled(seat) => if seat.check is none { :settled } else { :checking }
+    :settled(seat) => if seat.activity is :staying(_) { :settled } else { :checking }
   }
 }
 
@@ -279,7 +269,11 @@ pub fn Agent.held_option(self) -> Size? {
 
 // How many of the latest rounds, in a row, were collisions on the held option.
 pub fn Agent.collisions_in_a_row(self) -> Size {
-  if @state is :settled(seat) { seat.collisions_in_a_row } else { 0 }
+  if @state is :settled(seat) and seat.activity is :staying(stay) {
+    stay.collisions_in_a_row
+  } else {
+    0
+  }
 }
 
 // How many agents there seem to be, including this one, going by the rounds spent exploring.
@@ -371,36 +365,24 @@ pub spec fn Agent.free_rounds_on(self, option: Size) -> Int {
   trial = match @state {
     :exploring => none
     :seeking(search) => search.trial
-    :settled(seat) => seat.check
+    :settled(seat) => if seat.activity is :checking(check) { check } else { none }
   }
 
   if trial is some(tried) and tried.option == option { tried.free_rounds } else { 0 }
 }
 
-// For proofs: how many more rounds on the held option until a check falls due, if that's been set.
-pub spec fn Agent.rounds_until_check(self) -> Size? {
-  if @state is :settled(seat) { seat.rounds_until_check } else { none }
+// For proofs: the option that the agent holds, and where it stands with its checks.
+internal spec fn Agent.seat(self) -> Seat? {
+  if @state is :settled(seat) { seat } else { none }
 }
 
-// For proofs: what's left of the delay of the agent's own next check, if that's been drawn.
-pub spec fn Agent.own_delay(self) -> Size? {
-  if @state is :settled(seat) { seat.own_delay } else { none }
-}
-
-// For proofs: what's left of the delay of a requested check, if that's been drawn.
-pub spec fn Agent.request_delay(self) -> Size? {
-  if @state is :settled(seat) { seat.request_delay } else { none }
+// For proofs: the spell on the held option. For an agent that isn't there, it's one that has yet to
+// begin, with nothing drawn or requested.
+internal spec fn Agent.stay(self) -> Stay {
+  if @seat()?.activity is some(:staying(stay)) { stay } else { Stay {} }
 }
 
 // For proofs: the option of a request whose check hasn't started.
 pub spec fn Agent.requested_option(self) -> Size? {
-  if @state is :settled(seat) { seat.requested } else { none }
-}
-
-// For proofs: whether the latest round ended a check that didn't move the agent.
-pub spec fn Agent.is_just_back(self) -> Bool { @state is :settled(seat) and seat.is_just_back }
-
-// For proofs: the option that the agent is away checking.
-pub spec fn Agent.checked_option(self) -> Size? {
-  if @state is :settled(seat) { seat.check?.option } else { none }
+  if @stay().next_check is :requested(option, _) { option } else { none }
 }

@@ -250,23 +250,26 @@ pub fn checks_when_due(settings: Settings, steps: [Step], watched: Size) -> Bool
 
     invariant agent.settings == settings and waited >= 0
     invariant is_asked == (agent.requested_option() is not none)
-    invariant if agent.own_delay() is some(delay) { delay <= longest - settings.check_interval }
-    invariant if agent.rounds_until_check() is some(left) {
-      agent.phase() == :settled and left <= max(settings.check_interval - waited, 0)
-    } else {
-      waited == 0
+    invariant if agent.seat()?.own_delay is some(:left(delay)) {
+      delay <= longest - settings.check_interval
+    }
+
+    invariant match agent.stay().next_check {
+      :own(:left(wait)) => wait <= max(settings.check_interval - waited, 0)
+      :own(:undrawn) => waited == 0
+      :requested(_, _) => true
     }
 
     invariant if not is_asked {
-      match agent.own_delay() {
-        some(delay) => delay <= max(longest - waited, 0)
-        none => waited + (if agent.chosen is none { 0 } else { 1 }) <= settings.check_interval
+      match agent.seat()?.own_delay {
+        some(:left(delay)) => delay <= max(longest - waited, 0)
+        else => waited + (if agent.chosen is none { 0 } else { 1 }) <= settings.check_interval
       }
     }
 
-    invariant if agent.is_just_back() { waited == 0 }
+    invariant if agent.stay().is_just_back { waited == 0 }
     invariant if agent.chosen is not none and agent.phase() == :settled {
-      agent.rounds_until_check() is not none
+      agent.stay().next_check is not :own(:undrawn)
     }
 
     if step is :request(named) and ask(edit agent, named) { is_asked = true }
@@ -302,8 +305,8 @@ pub fn checks_only_when_due(settings: Settings, steps: [Step]) -> Bool {
   var agent = Agent.new(settings), waited = 0, requested: Size? = none
   for step in steps {
     invariant agent.settings == settings and waited >= 0 and agent.requested_option() == requested
-    invariant if requested is none and agent.rounds_until_check() is some(left) {
-      agent.phase() == :settled and 2 * (waited + left) >= settings.check_interval
+    invariant if agent.stay().next_check is :own(:left(wait)) {
+      2 * (waited + wait) >= settings.check_interval
     }
 
     if step is :request(named) and ask(edit agent, named) { requested = named }
@@ -337,11 +340,11 @@ pub fn checks_when_requested(settings: Settings, steps: [Step]) -> Bool {
   var agent = Agent.new(settings), requested: Size? = none, waited = 0, was_away = false
   for step in steps {
     invariant agent.settings == settings and agent.requested_option() == requested and waited >= 0
-    invariant if agent.is_just_back() { was_away }
-    invariant match agent.request_delay() {
-      some(left) =>
+    invariant if agent.stay().is_just_back { was_away }
+    invariant match agent.stay().request_delay() {
+      :left(left) =>
         left <= max(longest_delay(agent) - waited + if agent.chosen is none { 0 } else { 1 }, 0)
-      none => waited == 0
+      :undrawn => waited == 0
     }
 
     if step is :request(named) and ask(edit agent, named) { requested = named }
@@ -377,10 +380,10 @@ pub fn comes_back_between_checks(settings: Settings, steps: [Step]) -> Bool {
   var agent = Agent.new(settings), rounds_away = 0
   for step in steps {
     invariant agent.settings == settings and rounds_away >= 0
-    invariant if agent.checked_option() is some(option) {
-      rounds_away == agent.free_rounds_on(option) < settings.confirm_rounds
+    invariant if agent.seat()?.activity is some(:checking(trial)) {
+      rounds_away == trial.free_rounds < settings.confirm_rounds
     } else {
-      (rounds_away > 0) == agent.is_just_back()
+      (rounds_away > 0) == agent.stay().is_just_back
     }
 
     round = request_or_round(edit agent, step) else continue

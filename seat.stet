@@ -3,51 +3,72 @@
 import ./rewards { Tally }
 import ./settings { Settings }
 import ./trial { Trial }
-import ./waits { draw_own_delay, draw_request_delay, draw_wait }
+import ./waits { Countdown, draw_own_delay, draw_request_delay, draw_wait }
 
 pub type Seat {
   pub readonly option: Size,
-  // The most rounds by which a check that's due is delayed, to keep out of the way of rivals'
-  // checks.
+  // This comes from the size of the crowd, and limits both kinds of delay.
   pub readonly longest_delay: Size,
-  pub readonly collisions_in_a_row: Size = 0,
-  // This is none until the next round on the held option, whose random number decides it.
-  pub readonly rounds_until_check: Size? = none,
-  // What's left of the delay of the agent's own next check, once that has fallen due. It outlasts a
+  pub readonly activity: Activity = :staying(Stay {}),
+  // The delay of the agent's own next check, which is drawn when a wait is over. It outlasts a
   // requested check, or even rare requests could keep starting it over.
-  pub readonly own_delay: Size? = none,
-  // The other option that the agent is away trying. It still holds its own.
-  pub readonly check: Trial? = none,
-  // The option that the caller wants checked, until that check starts.
-  pub readonly requested: Size? = none,
-  // What's left of that check's delay. The first new choice after the request draws it.
-  pub readonly request_delay: Size? = none,
-  // Whether the latest round ended a check that didn't move the agent.
-  pub readonly is_just_back: Bool = false,
+  pub readonly own_delay: Countdown = :undrawn,
 }
-  claim if @check is not none { @can_leave() }
-  // A request stays due until its check starts, and no longer.
-  claim if @requested is not none { @rounds_until_check == 0 and @check is none }
-  claim if @requested is none { @request_delay is none }
+
+// An agent that's away checking another option still holds its own.
+pub type Activity = staying(Stay) | checking(Trial)
+
+// A spell on the held option, which lasts until a check starts.
+pub data Stay {
+  next_check: NextCheck = :own(:undrawn),
+  collisions_in_a_row: Size = 0,
+  // Whether the latest round ended a check that didn't move the agent.
+  is_just_back: Bool = false,
+}
+
+// A request takes the place of the agent's own check, and of what's left of the wait for it.
+pub type NextCheck = own(wait: Countdown) | requested(option: Size, delay: Countdown)
+
+pub fn Stay.request_delay(self) -> Countdown {
+  if @next_check is :requested(_, delay) { delay } else { :undrawn }
+}
+
+// Ends a round on the held option.
+fn Stay.tick(edit self) {
+  @is_just_back = false
+  match edit @next_check {
+    :own(wait) => wait.tick()
+    :requested(_, delay) => delay.tick()
+  }
+}
+
+// Whether a seat names only options that exist, checks only other ones, and is still held.
+pub spec fn Seat.fits(self, settings: Settings) -> Bool {
+  @option < settings.options and match @activity {
+    :staying(stay) => stay.collisions_in_a_row < settings.collision_limit
+      and if stay.next_check is :requested(other, _) {
+        other < settings.options and other != @option
+      }
+    :checking(trial) => trial.option < settings.options and trial.option != @option
+  }
+}
 
 pub fn Seat.new(option: Size, longest_delay: Size) -> Seat { Seat { option, longest_delay } }
 
 // The option that the agent is using, which during a check isn't the one that it holds.
-pub fn Seat.in_use(self) -> Size { @check?.option else @option }
-
-// A check never interrupts a run of collisions, so "in a row" means in consecutive rounds. Nor does
-// it come straight after another, or the agent might never learn that its option has been taken.
-fn Seat.can_leave(self) -> Bool { @collisions_in_a_row == 0 and not @is_just_back }
-
-// Ends the wait. A request that replaces another keeps its delay, so that asking again never puts a
-// check off.
-pub fn Seat.request_check(edit self, option: Size) {
-  proved require @check is none
-
-  @requested = option
-  @rounds_until_check = 0
+pub fn Seat.in_use(self) -> Size {
+  if @activity is :checking(trial) { trial.option } else { @option }
 }
 
+// A request that replaces another keeps its delay, so that asking again never puts a check off.
+pub fn Seat.request_check(edit self, option: Size) {
+  proved require @activity is :staying(_)
+
+  if edit @activity is :staying(stay) { stay.next_check = :requested(option, stay.request_delay()) }
+}
+
+// Draws any wait or delay that begins now, starts any check that's ready, and returns the option to
+// use.
 pub fn Seat.choose(
   edit self,
   random: u64,
@@ -57,60 +78,53 @@ pub fn Seat.choose(
 ) -> Size {
   proved require @option < tallies.size
 
-  if @check is some(trial) { return trial.option }
-  if @rounds_until_check == 0 {
-    next = if @requested is none {
-      @take_own_turn(random, tallies, now, settings)
-    } else {
-      @take_request(random)
-    }
-
-    if next is some(option) {
-      @check = Trial.new(option)
-      return option
+  if edit @activity is :staying(stay) {
+    match edit stay.next_check {
+      :own(wait) => {
+        if wait is :undrawn { wait = draw_wait(random, settings) }
+        if not wait.is_over() { return @option }
+        @take_own_turn(random, tallies, now, settings)
+      }
+      :requested(option, delay) => {
+        if delay is :undrawn { delay = draw_request_delay(random, @longest_delay) }
+        if not delay.is_over() { return @option }
+        check = Trial.new(option)
+        if @can_leave() { @activity = :checking(check) }
+      }
     }
   }
 
-  if @rounds_until_check is none { @rounds_until_check = draw_wait(random, settings) }
-
-  @option
+  @in_use()
 }
 
-// Returns the requested option, if its check can start now.
-fn Seat.take_request(edit self, random: u64) -> Size? {
-  proved require @requested is not none
-
-  if @request_delay is none { @request_delay = draw_request_delay(random, @longest_delay) }
-  if not @can_leave_after(@request_delay) { return none }
-  @request_delay = none
-  @rounds_until_check = none
-  @requested.take()
+// A check never interrupts a run of collisions, so "in a row" means in consecutive rounds. Nor does
+// it come straight after another, or the agent might never learn that its option has been taken.
+fn Seat.can_leave(self) -> Bool {
+  @activity is :staying(stay) and stay.collisions_in_a_row == 0 and not stay.is_just_back
 }
 
-// Once the wait is over, returns an option that's worth checking, if a check can start now.
-fn Seat.take_own_turn(
-  edit self,
-  random: u64,
-  tallies: [Tally],
-  now: Size,
-  settings: Settings,
-) -> Size? {
-  proved require @option < tallies.size and @requested is none
+// Follows a wait with a delay, and that with a check, or with a new wait if no option deserves one.
+fn Seat.take_own_turn(edit self, random: u64, tallies: [Tally], now: Size, settings: Settings) {
+  proved require @option < tallies.size
 
-  // Finding the candidates reads every tally, so it isn't done in each round of a delay.
-  if @own_delay is not none and not @can_leave_after(@own_delay) { return none }
-  candidates = @worth_checking(tallies, now, settings)
-  if @own_delay is none {
-    @own_delay = draw_own_delay(random, @longest_delay, candidates.size, settings)
+  // Finding the candidates reads every tally, so it's only done as the delay begins and as it ends,
+  // and just once if that's in the same round.
+  var already_found: List<Size>? = none
+  if @own_delay is :undrawn {
+    found = @worth_checking(tallies, now, settings)
+    @own_delay = draw_own_delay(random, @longest_delay, found.size, settings)
+    already_found = found
   }
 
-  if not @can_leave_after(@own_delay) { return none }
-  @own_delay = none
-  @rounds_until_check = none
-  if candidates.is_empty() { none } else { candidates[Int(random % u64(candidates.size))] }
+  if not (@own_delay.is_over() and @can_leave()) { return }
+  candidates = already_found else @worth_checking(tallies, now, settings)
+  @own_delay = :undrawn
+  @activity = if candidates.is_empty() {
+    :staying(Stay { next_check: :own(draw_wait(random, settings)) })
+  } else {
+    :checking(Trial.new(candidates[Int(random % u64(candidates.size))]))
+  }
 }
-
-fn Seat.can_leave_after(self, delay: Size?) -> Bool { delay == 0 and @can_leave() }
 
 // The other options that look better than the held one, or that the agent can't judge.
 fn Seat.worth_checking(self, tallies: [Tally], now: Size, settings: Settings) -> List<Size> {
@@ -139,14 +153,16 @@ fn is_in_doubt(tally: Tally, now: Size, settings: Settings) -> Bool {
 
 // Returns false if this is the collision at which the agent has to give up its option.
 pub fn Seat.survive_collision(edit self, settings: Settings) -> Bool {
-  if @check is not none {
-    @come_back()
-    return true
+  match edit @activity {
+    :staying(stay) => {
+      if stay.collisions_in_a_row + 1 >= settings.collision_limit { return false }
+      stay.collisions_in_a_row += 1
+      stay.tick()
+      @own_delay.tick()
+    }
+    :checking(_) => @come_back()
   }
 
-  if @collisions_in_a_row + 1 >= settings.collision_limit { return false }
-  @collisions_in_a_row += 1
-  @count_down()
   true
 }
 
@@ -154,32 +170,19 @@ pub fn Seat.survive_collision(edit self, settings: Settings) -> Bool {
 pub fn Seat.note_reward(edit self, tallies: [Tally], settings: Settings) {
   proved require @option < tallies.size and @in_use() < tallies.size
 
-  @collisions_in_a_row = 0
-  if edit @check is some(trial) {
-    if not tallies[trial.option].beats(tallies[@option]) {
+  match edit @activity {
+    :staying(stay) => {
+      stay.collisions_in_a_row = 0
+      stay.tick()
+      @own_delay.tick()
+    }
+    :checking(trial) => if not tallies[trial.option].beats(tallies[@option]) {
       // Going back at once leaves a rival less time to mistake the held option for a free one.
       @come_back()
     } else if trial.note_reward(settings.confirm_rounds) {
       self = Seat.new(trial.option, @longest_delay)
     }
-  } else {
-    @count_down()
   }
 }
 
-fn Seat.come_back(edit self) {
-  @check = none
-  @is_just_back = true
-}
-
-// Ends a round on the held option.
-fn Seat.count_down(edit self) {
-  @is_just_back = false
-  tick(edit @rounds_until_check)
-  tick(edit @own_delay)
-  tick(edit @request_delay)
-}
-
-fn tick(edit left: Size?) {
-  if left is some(rounds) and rounds > 0 { left = rounds - 1 }
-}
+fn Seat.come_back(edit self) { @activity = :staying(Stay { is_just_back: true }) }

@@ -17,6 +17,16 @@ const spacing_to_confirm = 3
 // holder only a few times in a million rounds, for any advised limit. That's 9 at the default one.
 const spacing_to_spare_holder = 600
 
+// What's left of a wait or a delay. Its length is drawn by a choice, which has a random number, and
+// each round on the held option takes one off as it ends.
+pub type Countdown = undrawn | left(Size)
+
+pub fn Countdown.is_over(self) -> Bool { self is :left(0) }
+
+pub fn Countdown.tick(edit self) {
+  if edit self is :left(rounds) and rounds > 0 { rounds -= 1 }
+}
+
 // The most rounds by which an agent delays a check of an option that all of its rivals may want.
 // It grows with their number, so that a group of any size checks one option at about the same rate.
 pub fn longest_delay(agents: Positive, settings: Settings) -> Size {
@@ -33,23 +43,28 @@ pub fn longest_delay(agents: Positive, settings: Settings) -> Size {
 
 // Each wait is random, or agents that settled together would leave their options together, and
 // collide on the same vacancy every time.
-pub fn draw_wait(random: u64, settings: Settings) -> Size {
+pub fn draw_wait(random: u64, settings: Settings) -> Countdown {
   early_by = Int(random % u64(settings.check_interval / 2 + 1))
-  settings.check_interval - early_by
+  :left(settings.check_interval - early_by)
 }
 
 // Every rival may have heard the same news, so a requested check can get all of the longest delay.
-pub fn draw_request_delay(random: u64, longest: Size) -> Size { draw_delay(random, longest) }
+pub fn draw_request_delay(random: u64, longest: Size) -> Countdown { draw_delay(random, longest) }
 
 // Checks that are shared among several candidates crowd each of them less, and the wait has already
 // spread them over an interval.
-pub fn draw_own_delay(random: u64, longest: Size, candidates: Size, settings: Settings) -> Size {
+pub fn draw_own_delay(
+  random: u64,
+  longest: Size,
+  candidates: Size,
+  settings: Settings,
+) -> Countdown {
   share = if candidates == 0 { 0 } else { longest / candidates }
   draw_delay(random, max(share - settings.check_interval, 0))
 }
 
 // A delay that takes a random number lasts at least a round, so that the same number doesn't also
 // pick the option to check.
-fn draw_delay(random: u64, limit: Size) -> Size {
-  if limit == 0 { 0 } else { 1 + Int(random % u64(limit)) }
+fn draw_delay(random: u64, limit: Size) -> Countdown {
+  :left(if limit == 0 { 0 } else { 1 + Int(random % u64(limit)) })
 }
