@@ -8,7 +8,7 @@ pub module
 must only panic explicitly
 
 import ./crowd { Census }
-import ./rewards { Tally }
+import ./rewards { Limits, Tally }
 import ./search { Search }
 import ./seat { Seat, Stay }
 import ./settings
@@ -64,7 +64,9 @@ pub type Agent {
   state: State,
 }
   claim @tallies.size == @settings.options
-  claim every tally in @tallies { tally.limits() == (@settings.window, @settings.stale_age) }
+  claim every tally in @tallies {
+    tally.limits() == Limits { window: @settings.window, stale_age: @settings.stale_age }
+  }
   claim if @chosen is some(option) { option < @settings.options }
   claim @state.fits(@settings, @chosen)
   claim if @state is :settled(seat) {
@@ -329,7 +331,7 @@ pub fn Agent.mean_reward(self, option: Size) -> F64? {
     is_mean_of(mean, @remembered_rewards(option))
   }
 
-  @tallies[option].mean
+  @tallies[option].mean()
 }
 
 // Every option, from the highest mean reward to the lowest, after any that have never paid.

@@ -1,52 +1,54 @@
 // What one agent has learned about the options, from the rewards that it got. Collisions never
 // reach this module.
 
-import ./settings { Positive }
+import ./settings { Positive, Settings }
 import ./window { Window, is_among, is_mean_of }
 
-// The rewards that one option has paid.
+// The rewards that one option has paid. A check reads every tally, so they're kept to four words.
 pub type Tally {
   // This covers the agent's whole life.
   pub readonly count: Size = 0,
-  // This covers the remembered rewards.
-  pub readonly mean: F64? = none,
-  // A check reads every tally, so they're kept small for an agent that never forgets.
-  memory: Box<Memory>? = none,
+  // This starts over with a reward on a stale option, and otherwise goes up with the count.
+  fresh_count: Size = 0,
+  // The mean of the remembered rewards, once there are any.
+  latest_mean: F64 = 0.0,
+  forgetting: Box<Forgetting>? = none,
   // The remembered rewards, with the latest last. Only a window really stores them.
   pub readonly rewards: ProofOnly<List<F64>> = proof_only([]),
-}
-  claim (@mean is none) == (@count == 0)
-  claim if @mean is some(mean) { mean.is_finite() and is_among(mean, @rewards) }
+} where fresh_count <= count
+  claim if @mean() is some(mean) { mean.is_finite() and is_among(mean, @rewards) }
   claim @rewards.size <= @count and (@rewards.size == 0) == (@count == 0)
-  claim match @memory {
-    some(memory) => memory.holds(@rewards, @mean)
-    none => @rewards.size == @count
+  claim @rewards.size == @remembered()
+  claim match @forgetting {
+    some(forgetting) => forgetting.holds(@rewards, @mean())
+    none => @fresh_count == @count
   }
 
 // What it takes to forget an option's rewards.
-type Memory {
+type Forgetting {
   window: Window?,
   stale_age: Positive?,
-  remembered: Size = 0,
   // The round of the latest reward, counting from 0.
-  paid_at: Size = 0,
+  paid_at: Size? = none,
 }
 
-// Whether a memory agrees with its tally.
-spec fn Memory.holds(self, rewards: [F64], mean: F64?) -> Bool {
-  @remembered == rewards.size
+// Whether this agrees with its tally.
+spec fn Forgetting.holds(self, rewards: [F64], mean: F64?) -> Bool {
+  (@paid_at is none) == (mean is none)
     and if @window is some(window) {
       identical(window.rewards(), rewards) and if mean is some(value) { is_mean_of(value, rewards) }
     }
 }
 
 // For proofs: the settings that a tally was made with.
-pub spec fn Tally.limits(self) -> (Positive?, Positive?) {
-  (@memory?.window?.capacity, @memory?.stale_age)
+pub data Limits { window: Positive?, stale_age: Positive? }
+
+pub spec fn Tally.limits(self) -> Limits {
+  Limits { window: @forgetting?.window?.capacity, stale_age: @forgetting?.stale_age }
 }
 
 // For proofs: the round of the latest reward, if there's a stale age.
-pub spec fn Tally.paid_at(self) -> Int { @memory?.paid_at else 0 }
+pub spec fn Tally.paid_at(self) -> Int { @forgetting?.paid_at else 0 }
 
 // What an option remembers once it has paid again.
 pub spec fn after_reward(before: [F64], reward: F64, was_stale: Bool, window: Positive?) -> [F64] {
@@ -56,62 +58,75 @@ pub spec fn after_reward(before: [F64], reward: F64, was_stale: Bool, window: Po
 
 pub fn Tally.new(window: Positive? = none, stale_age: Positive? = none) -> Tally {
   if window is none and stale_age is none { return Tally {} }
-  Tally { memory: Box.of(Memory { window: window.map(size => Window.new(size)), stale_age }) }
+  Tally {
+    forgetting: Box.of(Forgetting { window: window.map(size => Window.new(size)), stale_age }),
+  }
 }
 
-// How many of the latest rewards the mean covers.
-pub fn Tally.remembered(self) -> Size { @memory?.remembered else @count }
+pub fn Tally.mean(self) -> F64? {
+  if @count == 0 { none } else { @latest_mean }
+}
+
+// How many of the latest rewards the mean covers. That's the fresh ones, or as many of them as fit
+// in the window.
+pub fn Tally.remembered(self) -> Size {
+  if @forgetting?.window is some(window) {
+    min(@fresh_count, window.capacity)
+  } else {
+    @fresh_count
+  }
+}
+
+// Whether the remembered rewards are too old or too few to judge the option by. A full window is
+// always enough, so it makes no difference if some fresh ones have left it.
+pub fn Tally.is_in_doubt(self, now: Size, settings: Settings) -> Bool {
+  @is_stale(now) or @fresh_count < settings.enough_rewards()
+}
 
 // `now` is the number of the current round, counting from 0, which is how many have ended.
-pub fn Tally.is_stale(self, now: Size) -> Bool { @memory is some(memory) and memory.is_stale(now) }
+pub fn Tally.is_stale(self, now: Size) -> Bool {
+  @forgetting is some(forgetting) and forgetting.is_stale(now)
+}
 
-fn Memory.is_stale(self, now: Size) -> Bool {
-  @stale_age is some(age) and @remembered > 0 and now - @paid_at > age
+fn Forgetting.is_stale(self, now: Size) -> Bool {
+  @stale_age is some(age) and @paid_at is some(round) and now - round > age
 }
 
 pub fn Tally.add(edit self, reward: F64, now: Size) {
   proved require reward.is_finite()
 
   claim @count == old @count + 1 and @limits() == (old self).limits()
-  claim if @limits().1 is not none { @paid_at() == now }
+  claim if @limits().stale_age is not none { @paid_at() == now }
 
   spec was_stale = (old self).is_stale(now)
-  claim identical(@rewards, after_reward(old @rewards, reward, was_stale, @limits().0))
+  claim identical(@rewards, after_reward(old @rewards, reward, was_stale, @limits().window))
 
   // With no window, each reward draws the mean towards itself by its share.
-  spec before = if was_stale { reward } else { old @mean else reward }
-  claim if @limits().0 is none {
-    @mean is some(after) and is_next_mean(before, reward, @remembered(), after)
+  spec before = if was_stale { reward } else { (old self).mean() else reward }
+  claim if @limits().window is none {
+    @mean() is some(after) and is_next_mean(before, reward, @remembered(), after)
   }
 
-  @rewards = proof_only(after_reward(@rewards, reward, was_stale, @limits().0))
+  running_mean = @mean() else reward
+  @rewards = proof_only(after_reward(@rewards, reward, was_stale, @limits().window))
   @count += 1
-  mean = @mean else reward
-  @mean = match edit @memory {
-    some(memory) => memory.add(mean, reward, now)
-    none => next_mean(mean, reward, @count - 1)
+  @fresh_count += 1
+  if edit @forgetting is some(forgetting) {
+    starts_afresh = forgetting.is_stale(now)
+    forgetting.paid_at = now
+    if starts_afresh { @fresh_count = 1 }
+    if edit forgetting.window is some(window) {
+      if starts_afresh { window.clear() }
+      window.add(reward)
+      @latest_mean = window.mean()
+      return
+    } else if starts_afresh {
+      @latest_mean = reward
+      return
+    }
   }
-}
 
-// Forgets what it should, remembers the reward, and returns the new mean.
-fn Memory.add(edit self, mean: F64, reward: F64, now: Size) -> F64 {
-  proved require mean.is_finite() and reward.is_finite()
-  proved require @remembered > 0 or mean == reward
-
-  was_stale = @is_stale(now)
-  @paid_at = now
-  if edit @window is some(window) {
-    if was_stale { window.clear() }
-    window.add(reward)
-    @remembered = window.count()
-    window.mean()
-  } else if was_stale {
-    @remembered = 1
-    reward
-  } else {
-    @remembered += 1
-    next_mean(mean, reward, @remembered - 1)
-  }
+  @latest_mean = next_mean(running_mean, reward, @fresh_count - 1)
 }
 
 // Takes a reward into the running mean of some earlier ones. The first is its own mean.
@@ -147,7 +162,7 @@ pub spec fn is_next_mean(before: F64, reward: F64, count: Int, after: F64) -> Bo
 
 // Whether both options have paid, and this one has the higher mean.
 pub fn Tally.beats(self, other: Tally) -> Bool {
-  @mean is some(mine) and other.mean is some(theirs) and mine > theirs
+  @mean() is some(mine) and other.mean() is some(theirs) and mine > theirs
 }
 
 // The order of a ranking, with ties in order of number. An option that has never paid comes ahead
@@ -168,10 +183,10 @@ pub fn rank(tallies: [Tally]) -> List<Size> {
   claim every option in 0..tallies.size { result.count_of(option) == 1 }
   claim every at, second in result {
     every first in result[..at] {
-      ranks_ahead(first, tallies[first].mean, second, tallies[second].mean)
+      ranks_ahead(first, tallies[first].mean(), second, tallies[second].mean())
     }
   }
 
   options: List<Size> = List.filled_by(tallies.size, option => option)
-  options.sorted_by(option => -(tallies[option].mean else F64.infinity()))
+  options.sorted_by(option => -(tallies[option].mean() else F64.infinity()))
 }

@@ -133,22 +133,16 @@ fn Seat.worth_checking(self, tallies: [Tally], now: Size, settings: Settings) ->
   claim every option in result { option < tallies.size }
   claim every option, tally in tallies {
     result.has(option)
-      == (option != @option
-        and (is_in_doubt(tally, now, settings) or tally.beats(tallies[@option])))
+      == (option != @option and (tally.is_in_doubt(now, settings) or tally.beats(tallies[@option])))
   }
 
   var options = List<Size>()
   for option, tally in tallies {
-    might_be_better = is_in_doubt(tally, now, settings) or tally.beats(tallies[@option])
-    if option != @option and might_be_better { options.push(option) }
+    if option == @option { continue }
+    if tally.is_in_doubt(now, settings) or tally.beats(tallies[@option]) { options.push(option) }
   }
 
   options
-}
-
-// Whether an option's remembered rewards are too old or too few to judge it by.
-fn is_in_doubt(tally: Tally, now: Size, settings: Settings) -> Bool {
-  tally.is_stale(now) or tally.remembered() < settings.enough_rewards()
 }
 
 // Returns false if this is the collision at which the agent has to give up its option.

@@ -99,7 +99,7 @@ pub spec fn Window.rewards(self) -> [F64] { @older_rewards.reversed() + @newer }
 
 pub fn Window.new(capacity: Positive) -> Window { Window { capacity } }
 
-pub fn Window.count(self) -> Size { @older.size + @newer.size }
+fn Window.count(self) -> Size { @older.size + @newer.size }
 
 pub fn Window.clear(edit self) { self = Window.new(@capacity) }
 

@@ -116,6 +116,13 @@ test "a stale option keeps its rewards until it next pays, and then remembers on
   expect not agent.is_stale(0) and report(agent, 0) == (0.0, 1, 3)
 }
 
+test "a reward on a stale option becomes its mean exactly, even if it's a negative zero" {
+  var agent = nearly_stale(window: none)
+  _ = play(edit agent, 0, :collision)
+  pay(edit agent, 0, [-0.0])
+  expect agent.mean_reward(0) is some(mean) and mean.bits() == (-0.0).bits()
+}
+
 test "after going stale, an option's rewards build up again, as far as any window" {
   (window, expected) = each((none, (some(4.0), 3, 5)), (some(2), (some(6.0), 2, 5)))
   var agent = Agent.new(Settings { ..one_option, stale_age: 2, window })
