@@ -179,14 +179,23 @@ pub fn Agent.observe(edit self, outcome: Outcome) fails Refusal {
   }
 
   option = @chosen else fail :nothing_chosen
-  if outcome is :reward(reward) {
-    if not reward.is_finite() { fail :reward_not_finite }
-    @tallies[option].add(reward, @now)
+  match outcome {
+    :reward(reward) => {
+      if not reward.is_finite() { fail :reward_not_finite }
+      @tallies[option].add(reward, @now)
+      @end_round()
+      @note_reward(option)
+    }
+    :collision => {
+      @end_round()
+      @note_collision()
+    }
   }
+}
 
+fn Agent.end_round(edit self) {
   @now += 1
   @chosen = none
-  if outcome is :collision { @note_collision() } else { @note_reward(option) }
 }
 
 fn Agent.note_collision(edit self) {
