@@ -42,38 +42,10 @@ pub fn counts_only_rewards(settings: Settings, steps: [Step], watched: Size) -> 
   agent.reward_count(watched) == paid
 }
 
-// An option has a mean once it has paid, and that's between the least and the greatest of its
-// rewards.
-pub fn mean_stays_among_rewards(settings: Settings, steps: [Step], watched: Size) -> Bool {
-  require watched < settings.options
-
-  claim result
-
-  var agent = Agent.new(settings), has_paid = false
-  var least = F64.infinity(), greatest = -F64.infinity()
-  for step in steps {
-    invariant agent.settings == settings and not least.is_nan() and not greatest.is_nan()
-    invariant every reward in agent.remembered_rewards(watched) { least <= reward <= greatest }
-
-    round = request_or_round(edit agent, step) else continue
-    option = agent.choose(round.random)
-    agent.observe(round.outcome) catch _ { continue }
-    if option == watched and round.outcome is :reward(reward) {
-      has_paid = true
-      least = min(least, reward)
-      greatest = max(greatest, reward)
-    }
-  }
-
-  match agent.mean_reward(watched) {
-    some(mean) => has_paid and least <= mean <= greatest
-    none => not has_paid
-  }
-}
-
 // An option is stale exactly when it has paid, and the set number of rounds have ended since. It
 // remembers the rewards since it last paid while stale, but only as many of the latest as fit in
-// the window, and its mean is between the least and the greatest of those.
+// the window. It has a mean once it has paid, and that's between the least and the greatest of
+// those.
 pub fn remembers_the_right_rewards(settings: Settings, steps: [Step], watched: Size) -> Bool {
   require watched < settings.options
 
