@@ -12,17 +12,21 @@ pub data Round { random: u64, outcome: Outcome }
 // A request that follows a refused outcome comes in the middle of a round.
 pub type Step = round(Round) | request(Size)
 
-// Returns whether the request was accepted. One for an option that doesn't exist would panic.
-fn ask(edit agent: Agent, option: Size) -> Bool {
-  if option >= agent.settings.options { return false }
-  agent.request_check(option) catch _ { return false }
-  true
+// Makes the step's request, or else returns its round for the caller to play. A request for an
+// option that doesn't exist would panic, so it's left out.
+fn request_or_round(edit agent: Agent, step: Step) -> Round? {
+  if step is :request(option) and option < agent.settings.options {
+    agent.request_check(option) catch _ {}
+  }
+
+  if step is :round(round) { round } else { none }
 }
 
-// Makes the step's request, or else returns its round for the caller to play.
-fn request_or_round(edit agent: Agent, step: Step) -> Round? {
-  if step is :request(option) { _ = ask(edit agent, option) }
-  if step is :round(round) { round } else { none }
+// The option that a step asks for, if the agent's reports say that it will accept the request.
+fn accepted_request(agent: Agent, step: Step) -> Size? {
+  :request(option) = step else return none
+  can_check = option < agent.settings.options and agent.held_option() != option
+  if can_check and agent.phase() == :settled { option } else { none }
 }
 
 // An option's count is the number of rounds in which it paid, so no collision is ever among them.
@@ -222,30 +226,27 @@ pub fn checks_when_due(settings: Settings, steps: [Step], watched: Size) -> Bool
 
     invariant agent.settings == settings and waited >= 0
     invariant is_asked == (agent.requested_option() is not none)
+    invariant if agent.stay().is_just_back { waited == 0 }
     invariant if agent.seat()?.own_delay is some(:left(delay)) {
       delay <= longest - settings.check_interval
     }
 
-    invariant match agent.stay().next_check {
-      :own(:left(wait)) => wait <= max(settings.check_interval - waited, 0)
-      :own(:undrawn) => waited == 0
-      :requested(_, _) => true
-    }
+    // The choice that begins a round draws whatever is due. So while the round is under way there's
+    // a wait, and if that's over, a delay too.
+    spec is_under_way = agent.chosen is not none and agent.phase() == :settled
 
-    invariant if not is_asked {
-      match agent.seat()?.own_delay {
-        some(:left(delay)) => delay <= max(longest - waited, 0)
-        else => waited + (if agent.chosen is none { 0 } else { 1 }) <= settings.check_interval
+    invariant if agent.stay().next_check is :own(wait) {
+      match (wait, agent.seat()?.own_delay) {
+        (:undrawn, _) => waited == 0 and not is_under_way
+        (:left(rounds), some(:left(delay))) =>
+          rounds <= max(settings.check_interval - waited, 0) and delay <= max(longest - waited, 0)
+        (:left(rounds), _) =>
+          waited + rounds <= settings.check_interval and (rounds > 0 or not is_under_way)
       }
     }
 
-    invariant if agent.stay().is_just_back { waited == 0 }
-    invariant if agent.chosen is not none and agent.phase() == :settled {
-      agent.stay().next_check is not :own(:undrawn)
-    }
-
-    if step is :request(named) and ask(edit agent, named) { is_asked = true }
-    :round(round) = step else continue
+    if accepted_request(agent, step) is not none { is_asked = true }
+    round = request_or_round(edit agent, step) else continue
     if agent.chosen is none and not deserves_a_check(agent, watched) { waited = 0 }
     is_due = agent.chosen is none
       and not is_asked
@@ -271,7 +272,7 @@ pub fn checks_when_due(settings: Settings, steps: [Step], watched: Size) -> Bool
 // An agent that has no request only leaves its option for one that deserves a check, and only after
 // at least half the interval on it since it settled or last came back. One that has a request only
 // leaves for the option that it names, which uses it up. So a request leads to one check at most.
-pub fn checks_only_when_due(settings: Settings, steps: [Step]) -> Bool {
+pub fn checks_only_when_due_or_requested(settings: Settings, steps: [Step]) -> Bool {
   claim result
 
   var agent = Agent.new(settings), waited = 0, requested: Size? = none
@@ -281,8 +282,8 @@ pub fn checks_only_when_due(settings: Settings, steps: [Step]) -> Bool {
       2 * (waited + wait) >= settings.check_interval
     }
 
-    if step is :request(named) and ask(edit agent, named) { requested = named }
-    :round(round) = step else continue
+    requested = accepted_request(agent, step) else requested
+    round = request_or_round(edit agent, step) else continue
     was_home = agent.phase() == :settled
     option = agent.choose(round.random)
     is_home = agent.held_option() == option
@@ -313,14 +314,17 @@ pub fn checks_when_requested(settings: Settings, steps: [Step]) -> Bool {
   for step in steps {
     invariant agent.settings == settings and agent.requested_option() == requested and waited >= 0
     invariant if agent.stay().is_just_back { was_away }
+
+    // `waited` counts a round from its choice, but a delay only counts it once it has ended.
+    spec ended = if agent.chosen is none { waited } else { waited - 1 }
+
     invariant match agent.stay().request_delay() {
-      :left(left) =>
-        left <= max(longest_delay(agent) - waited + if agent.chosen is none { 0 } else { 1 }, 0)
+      :left(rounds) => rounds <= max(longest_delay(agent) - ended, 0)
       :undrawn => waited == 0
     }
 
-    if step is :request(named) and ask(edit agent, named) { requested = named }
-    :round(round) = step else continue
+    requested = accepted_request(agent, step) else requested
+    round = request_or_round(edit agent, step) else continue
     held = agent.held_option()
     is_new = agent.chosen is none
     can_start = is_new and agent.collisions_in_a_row() == 0 and not was_away
