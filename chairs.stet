@@ -2,8 +2,13 @@
 //
 // Each agent has its own Agent. In every round it calls `choose`, uses that option, and tells
 // `observe` whether it got a reward or collided with another agent.
+//
+// All that's `pub` in this file is for users, who can skip the claims. The terms that only proofs
+// use are in proof_terms.stet.
 
 pub module
+
+part proof_terms
 
 must only panic explicitly
 
@@ -72,19 +77,6 @@ pub type Agent {
   claim if @state is :settled(seat) {
     seat.longest_delay == waits.longest_delay(@census.agents(@settings.options), @settings)
   }
-
-// Whether a state names only options that exist, and agrees with the round's choice.
-spec fn State.fits(self, settings: Settings, chosen: Size?) -> Bool {
-  match self {
-    :exploring => true
-    :seeking(search) => {
-      (every option in search.ranking { option < settings.options })
-        and (if search.trial is some(trial) { trial.option < settings.options })
-        and (chosen is none or chosen == search.trial?.option)
-    }
-    :settled(seat) => seat.fits(settings) and (chosen is none or chosen == seat.in_use())
-  }
-}
 
 pub fn Agent.new(settings: Settings) -> Agent {
   tallies = List.filled(settings.options, Tally.new(settings.window, settings.stale_age))
@@ -192,43 +184,6 @@ pub fn Agent.observe(edit self, outcome: Outcome) fails Refusal {
     }
   }
 }
-
-fn Agent.end_round(edit self) {
-  @now += 1
-  @chosen = none
-}
-
-fn Agent.note_collision(edit self) {
-  proved require @chosen is none
-
-  match edit @state {
-    :exploring => @note_explored(collided: true)
-    :seeking(search) => search.note_collision()
-    :settled(seat) => if not seat.survive_collision(@settings) { @state = :seeking(@new_search()) }
-  }
-}
-
-fn Agent.note_reward(edit self, option: Size) {
-  proved require @chosen is none and option < @settings.options
-  proved require if @state is :seeking(search) { search.trial is not none }
-
-  match edit @state {
-    :exploring => @note_explored(collided: false)
-    :seeking(search) => if search.note_reward(@settings.confirm_rounds) {
-      @state = :settled(Seat.new(option, waits.longest_delay(@estimated_agents(), @settings)))
-    }
-    :settled(seat) => seat.note_reward(@tallies, @settings)
-  }
-}
-
-fn Agent.note_explored(edit self, collided: Bool) {
-  proved require @chosen is none and @state is :exploring
-
-  @census.add(collided)
-  if @census.rounds >= @settings.explore_rounds { @state = :seeking(@new_search()) }
-}
-
-fn Agent.new_search(self) -> Search { Search.new(@ranking(), @estimated_agents()) }
 
 // Asks a settled agent to check an option, whether or not that deserves it. The check starts with
 // the next new choice, or in a crowd after a random delay. It also waits for any run of collisions
@@ -358,42 +313,41 @@ pub fn Agent.ranking(self) -> List<Size> {
   rewards.rank(@tallies)
 }
 
-// For proofs: the rewards that an option remembers, with the latest last.
-pub spec fn Agent.remembered_rewards(self, option: Size) -> [F64] {
-  if option < @tallies.size { @tallies[option].rewards } else { [] }
+// The calls for users end here. The rest are private steps of `observe`.
+
+fn Agent.end_round(edit self) {
+  @now += 1
+  @chosen = none
 }
 
-// For proofs: how many rounds have ended since an option last paid, if there's a stale age.
-pub spec fn Agent.rounds_since_paid(self, option: Size) -> Int {
-  if option < @tallies.size { @now - 1 - @tallies[option].paid_at() } else { 0 }
-}
+fn Agent.note_collision(edit self) {
+  proved require @chosen is none
 
-// For proofs: the rounds spent exploring so far.
-pub spec fn Agent.rounds_explored(self) -> Int { @census.rounds }
-
-// For proofs: how many rounds an option that's on trial has been free, or 0 for any other option.
-pub spec fn Agent.free_rounds_on(self, option: Size) -> Int {
-  trial = match @state {
-    :exploring => none
-    :seeking(search) => search.trial
-    :settled(seat) => if seat.activity is :checking(check) { check } else { none }
+  match edit @state {
+    :exploring => @note_explored(collided: true)
+    :seeking(search) => search.note_collision()
+    :settled(seat) => if not seat.survive_collision(@settings) { @state = :seeking(@new_search()) }
   }
-
-  if trial is some(tried) and tried.option == option { tried.free_rounds } else { 0 }
 }
 
-// For proofs: the option that the agent holds, and where it stands with its checks.
-internal spec fn Agent.seat(self) -> Seat? {
-  if @state is :settled(seat) { seat } else { none }
+fn Agent.note_reward(edit self, option: Size) {
+  proved require @chosen is none and option < @settings.options
+  proved require if @state is :seeking(search) { search.trial is not none }
+
+  match edit @state {
+    :exploring => @note_explored(collided: false)
+    :seeking(search) => if search.note_reward(@settings.confirm_rounds) {
+      @state = :settled(Seat.new(option, waits.longest_delay(@estimated_agents(), @settings)))
+    }
+    :settled(seat) => seat.note_reward(@tallies, @settings)
+  }
 }
 
-// For proofs: the spell on the held option. For an agent that isn't there, it's one that has yet to
-// begin, with nothing drawn or requested.
-internal spec fn Agent.stay(self) -> Stay {
-  if @seat()?.activity is some(:staying(stay)) { stay } else { Stay {} }
+fn Agent.note_explored(edit self, collided: Bool) {
+  proved require @chosen is none and @state is :exploring
+
+  @census.add(collided)
+  if @census.rounds >= @settings.explore_rounds { @state = :seeking(@new_search()) }
 }
 
-// For proofs: the option of a request whose check hasn't started.
-pub spec fn Agent.requested_option(self) -> Size? {
-  if @stay().next_check is :requested(option, _) { option } else { none }
-}
+fn Agent.new_search(self) -> Search { Search.new(@ranking(), @estimated_agents()) }
