@@ -1,5 +1,5 @@
-// What forgetting gains and costs a group. README.md gives these ranges and figures, from more
-// runs, so change it if they change.
+// What forgetting gains and costs a group. README.md gives these ranges and a few of these figures,
+// so change it if they change.
 
 import chairs { Settings }
 import ./advice { advised }

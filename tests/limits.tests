@@ -1,5 +1,5 @@
 // Which settings let a group stay on different options and move up, and which don't. README.md
-// gives these limits and figures, so change it if they change.
+// gives these limits, so change it if they change.
 
 import chairs { Settings }
 import ./advice { Margins, UpTo20, UpTo80, advised }
